@@ -1,0 +1,37 @@
+// Puts text between digits. Every form of a number is written by `spread`, and what it puts in
+// can't hold a digit, so no plan can change the digits themselves.
+
+pub type Digits = Text where it.bytes.all(byte => byte.is_digit())
+
+// What stands before a digit, such as ") " or " ext. ". Most are empty.
+pub type Gap = Text where it.bytes.all(byte => not byte.is_digit())
+
+// The gap before each digit of a number.
+pub type Layout = List<Gap>
+
+// A text, and the byte offset of each of its digits.
+pub data Written { text: Text, positions: List<Size> }
+
+pub spec fn digits_in(text: [u8]) -> [u8] { text.filter(byte => byte.is_digit()) }
+
+// Returns a layout that keeps `size` digits together.
+pub fn ungrouped(size: Size) -> Layout { List.filled(size, "") }
+
+// Writes each digit after its gap.
+pub fn spread(digits: Digits, layout: [Gap]) -> Written {
+  require layout.size == digits.size
+
+  claim digits_in(result.text) == digits.bytes
+  claim result.positions.size == digits.size
+  claim every i, at in result.positions { at < result.text.size and result.text[at] == digits[i] }
+  claim every i in 1..digits.size { result.positions[i - 1] < result.positions[i] }
+
+  var text = "", positions = List<Size>()
+  for i, digit in digits.bytes {
+    text.add(layout[i])
+    positions.push(text.size)
+    text.push(digit)
+  }
+
+  Written { text, positions }
+}
