@@ -24,7 +24,7 @@ pub type MaskError = no_digits | unexpected(Char) | bad_class | digit_after_opti
 MaskError is Shown {
   fn text(self) -> Text {
     match self {
-      :no_digits => "it has no digits"
+      :no_digits => "it needs a digit that isn't optional"
       :unexpected(char) => "'{char}' can't stand there"
       :bad_class => "a class must list digits or rising ranges, as in [02-9]"
       :digit_after_optional => "only the last digits can be optional"
@@ -63,7 +63,7 @@ pub fn Mask.parse(source: Str) -> Mask fails MaskError {
     layout.push(replace(edit gap, ""))
   }
 
-  if sets.is_empty() { fail :no_digits }
+  if sets.size == optional { fail :no_digits }
   if not gap.is_empty() { fail :text_at_end }
   Mask { layout, optional, counts: running_counts(sets), sets }
 }
@@ -110,4 +110,12 @@ pub fn Mask.is_narrower(self, other: Mask, size: Size) -> Bool {
 
   order = @counts[size].compare(other.counts[size])
   order < 0 or (order == 0 and @optional < other.optional)
+}
+
+// Whether this mask allows all that the other does in its last positions.
+pub fn Mask.covers_end_of(self, other: Mask) -> Bool {
+  skipped = other.sets.size - @sets.size
+  skipped >= 0 and @optional == other.optional and every at, set in @sets {
+    every digit in 0..10 { set[digit] or not other.sets[skipped + at][digit] }
+  }
 }

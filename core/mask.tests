@@ -35,10 +35,16 @@ test "long masks are compared exactly" {
 }
 
 test "a badly written mask is refused" {
-  expect Mask.parse(each("", " - ")) fails :no_digits
+  expect Mask.parse(each("", " - ", "??")) fails :no_digits
   expect Mask.parse("NXX") fails :unexpected('N')
   expect Mask.parse("x٣x") fails :unexpected('٣')
   expect Mask.parse(each("[]", "[12", "[9-2]", "[2-]", "[-2]", "[x]")) fails :bad_class
   expect Mask.parse("x?x") fails :digit_after_optional
   expect Mask.parse("(xx)") fails :text_at_end
+}
+
+test "one mask can cover the end of another" {
+  whole = Mask.parse("20 [2-9]x?")
+  expect Mask.parse(each("xx?", "[2-9]-x?", "(xx) xx?")).covers_end_of(whole)
+  expect not Mask.parse(each("xxx", "[3-9]x?", "21 xx?", "0xx xx?")).covers_end_of(whole)
 }

@@ -1,0 +1,92 @@
+// A plan that has been checked, and the choice among its patterns.
+
+import unicode
+import ./layout { Digits, Gap, Layout }
+import ./mask { Mask }
+import ./plan { Pattern, Plan, PlanProblem }
+
+pub data Country {
+  code: Digits,
+  exit_prefix: Digits,
+  domestic_prefix: Digits,
+  keeps_prefix_abroad: Bool,
+  extension_label: Gap,
+  rules: List<Rule>,
+}
+
+// A pattern that has been checked.
+pub data Rule { mask: Mask, national: Layout, local: Layout? }
+
+pub fn Country.new(plan: Plan) -> Country fails PlanProblem {
+  code = Digits.of(plan.country_code) else fail :bad_country_code
+  if code.is_empty() { fail :bad_country_code }
+  label = plan.extension_label
+  if label.is_empty() or label.char_list().any(unicode.is_digit) { fail :bad_extension_label }
+
+  Country {
+    code,
+    exit_prefix: checked_prefix(plan.exit_prefix),
+    domestic_prefix: checked_prefix(plan.domestic_prefix),
+    keeps_prefix_abroad: plan.keeps_prefix_abroad,
+    extension_label: Gap.of(label) else fail :bad_extension_label,
+    rules: plan.patterns.map(pattern => Rule.new(pattern, plan)),
+  }
+}
+
+fn checked_prefix(prefix: Str) -> Digits fails PlanProblem {
+  Digits.of(prefix) else fail :bad_prefix(prefix)
+}
+
+fn checked_mask(source: Str) -> Mask fails PlanProblem {
+  Mask.parse(source) catch error { fail :bad_pattern(source, error) }
+}
+
+fn Rule.new(pattern: Pattern, plan: Plan) -> Rule fails PlanProblem {
+  mask = checked_mask(pattern.digits)
+  national = national_layout(pattern, mask, plan)
+  Rule { national, local: pattern.local.map(source => local_layout(source, mask)), mask }
+}
+
+fn national_layout(pattern: Pattern, mask: Mask, plan: Plan) -> Layout fails PlanProblem {
+  prefixed = checked_mask(plan.domestic_prefix + pattern.digits)
+  source = pattern.national else return prefixed.layout
+  national = checked_mask(source)
+  if fits_whole(national, prefixed) { return national.layout }
+  if not fits_whole(national, mask) { fail :national_mismatch(source) }
+
+  // Such a number would be shown with a prefix abroad that it doesn't have at home.
+  if plan.keeps_prefix_abroad { fail :national_lacks_prefix(source) }
+  national.layout
+}
+
+fn fits_whole(form: Mask, mask: Mask) -> Bool {
+  form.layout.size == mask.layout.size and form.covers_end_of(mask)
+}
+
+fn local_layout(source: Str, mask: Mask) -> Layout fails PlanProblem {
+  local = checked_mask(source)
+  if local.layout.size >= mask.layout.size or not local.covers_end_of(mask) {
+    fail :local_mismatch(source)
+  }
+
+  local.layout
+}
+
+// Returns the most specific rule that matches a whole number.
+pub fn Country.rule_for(self, digits: Str) -> read Rule? {
+  from self
+
+  @most_specific(digits.size, rule => rule.mask.matches(digits))
+}
+
+// Returns the most specific of the rules that `fits` numbers of this size. The first wins a tie.
+pub fn Country.most_specific(self, size: Size, fits: pure fn(Rule) -> Bool) -> read Rule? {
+  var best: Size? = none
+  for at, rule in @rules {
+    if not fits(rule) { continue }
+    if best is some(leader) and not rule.mask.is_narrower(@rules[leader].mask, size) { continue }
+    best = at
+  }
+
+  @rules[try best]
+}

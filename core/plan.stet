@@ -1,0 +1,65 @@
+// A numbering plan as the caller describes it, and the mistakes that it can have.
+
+import json { Json }
+import ./mask { MaskError }
+
+// How the numbers under one country code are written and dialed.
+pub data Plan {
+  // Such as "44".
+  country_code: Text,
+  // The places that dial by this plan, such as ["US", "CA"].
+  regions: List<Text>,
+  // What's dialed here before a foreign country code, such as "00". If it's empty, "+" is shown.
+  exit_prefix: Text = "",
+  // What's dialed here before a national number, such as "0".
+  domestic_prefix: Text = "",
+  // Whether callers from abroad have to dial the domestic prefix too.
+  keeps_prefix_abroad: Bool = false,
+  // What stands between a number and its extension, for a reader who is here.
+  extension_label: Text = default_extension_label,
+  patterns: List<Pattern> = [],
+}
+
+pub Plan is Json
+
+pub const default_extension_label = " ext. "
+
+// One kind of number, and how it's grouped.
+pub data Pattern {
+  // The numbers that match, without any prefix and grouped as they are abroad: "20 xxxx xxxx".
+  // An x is any digit, [2-9] is one of those digits, and a ? at the end is an optional digit.
+  digits: Text,
+  // The national form, with the domestic prefix if it's shown: "(0xx) xxxx xxxx". By default it's
+  // the prefix and then `digits`.
+  national: Text? = none,
+  // The last digits, if they're enough inside the area: "xxxx xxxx". The rest are the area code.
+  local: Text? = none,
+}
+
+pub data PlanError { country_code: Text, problem: PlanProblem }
+
+pub type PlanProblem =
+  | bad_country_code
+  | bad_prefix(Text)
+  | bad_extension_label
+  | bad_pattern(Text, MaskError)
+  | national_mismatch(Text)
+  | national_lacks_prefix(Text)
+  | local_mismatch(Text)
+
+PlanError is Shown {
+  fn text(self) -> Text {
+    reason = match @problem {
+      :bad_country_code => "its country code must be digits alone"
+      :bad_prefix(prefix) => "the prefix \"{prefix}\" must be digits alone"
+      :bad_extension_label => "its extension label can't be empty or have a digit"
+      :bad_pattern(source, error) => "can't read \"{source}\": {error}"
+      :national_mismatch(source) =>
+        "\"{source}\" must fit its pattern's digits, with or without the domestic prefix"
+      :national_lacks_prefix(source) => "\"{source}\" must have the prefix, which is always dialed"
+      :local_mismatch(source) => "\"{source}\" must fit its pattern's digits after an area code"
+    }
+
+    "the plan for \"{@country_code}\" is wrong: {reason}"
+  }
+}
