@@ -7,6 +7,7 @@ import ./plan { Pattern, Plan, PlanProblem }
 
 pub data Country {
   code: Digits,
+  regions: List<Text>,
   exit_prefix: Digits,
   domestic_prefix: Digits,
   keeps_prefix_abroad: Bool,
@@ -20,11 +21,13 @@ pub data Rule { mask: Mask, national: Layout, local: Layout? }
 pub fn Country.new(plan: Plan) -> Country fails PlanProblem {
   code = Digits.of(plan.country_code) else fail :bad_country_code
   if code.is_empty() { fail :bad_country_code }
+  if plan.regions.has("") { fail :empty_region }
   label = plan.extension_label
   if label.is_empty() or label.char_list().any(unicode.is_digit) { fail :bad_extension_label }
 
   Country {
     code,
+    regions: plan.regions,
     exit_prefix: checked_prefix(plan.exit_prefix),
     domestic_prefix: checked_prefix(plan.domestic_prefix),
     keeps_prefix_abroad: plan.keeps_prefix_abroad,
@@ -70,6 +73,10 @@ fn local_layout(source: Str, mask: Mask) -> Layout fails PlanProblem {
   }
 
   local.layout
+}
+
+pub fn Country.has_region(self, region: Str) -> Bool {
+  @regions.any(own => own.equals_no_case_ascii(region))
 }
 
 // Returns the most specific rule that matches a whole number.

@@ -14,11 +14,8 @@ pub data Written { text: Text, positions: List<Size> }
 
 pub spec fn digits_in(text: [u8]) -> [u8] { text.filter(byte => byte.is_digit()) }
 
-// Returns a layout that keeps `size` digits together.
-pub fn ungrouped(size: Size) -> Layout { List.filled(size, "") }
-
 // Writes each digit after its gap.
-pub fn spread(digits: Digits, layout: [Gap]) -> Written {
+fn spread(digits: Digits, layout: [Gap]) -> Written {
   require layout.size == digits.size
 
   claim digits_in(result.text) == digits.bytes
@@ -35,3 +32,20 @@ pub fn spread(digits: Digits, layout: [Gap]) -> Written {
 
   Written { text, positions }
 }
+
+// A number that's being put together from its parts.
+pub type Draft { pub readonly digits: Digits = "", pub readonly layout: Layout = [] }
+  where layout.size == digits.size
+
+pub fn Draft.new() -> Draft { Draft {} }
+
+// Adds a part after `gap`, unless the part is empty. The layout may have room for more digits than
+// there are, and those that it has no room for stay ungrouped.
+pub fn Draft.then(take self, gap: Gap, digits: Digits, layout: [Gap] = []) -> Draft {
+  var gaps = copy layout.first_items(digits.size)
+  gaps.grow_to(digits.size, "")
+  if not gaps.is_empty() { gaps[0] = gap + gaps[0] }
+  Draft { digits: @digits + digits, layout: @layout + gaps }
+}
+
+pub fn Draft.write(self) -> Written { spread(@digits, @layout) }

@@ -40,6 +40,9 @@ pub data PlanError { country_code: Text, problem: PlanProblem }
 
 pub type PlanProblem =
   | bad_country_code
+  | clashing_country_code(Text)
+  | empty_region
+  | repeated_region(Text)
   | bad_prefix(Text)
   | bad_extension_label
   | bad_pattern(Text, MaskError)
@@ -51,6 +54,9 @@ PlanError is Shown {
   fn text(self) -> Text {
     reason = match @problem {
       :bad_country_code => "its country code must be digits alone"
+      :clashing_country_code(other) => "its country code can't be told from \"{other}\""
+      :empty_region => "a region's name can't be empty"
+      :repeated_region(region) => "the region \"{region}\" already has a plan"
       :bad_prefix(prefix) => "the prefix \"{prefix}\" must be digits alone"
       :bad_extension_label => "its extension label can't be empty or have a digit"
       :bad_pattern(source, error) => "can't read \"{source}\": {error}"

@@ -1,0 +1,37 @@
+// A telephone number, apart from any way of dialing it.
+
+import ./layout { Digits }
+
+pub type Number {
+  pub readonly country_code: Digits,
+  // The subscriber's own number, with its area code and without any prefix.
+  pub readonly digits: Digits,
+  // Empty if there's none.
+  pub readonly extension: Digits,
+} where not country_code.is_empty() and not digits.is_empty()
+
+pub Number is Equal
+
+pub type NumberError = no_country_code | no_digits | not_digits
+
+NumberError is Shown {
+  fn text(self) -> Text {
+    match self {
+      :no_country_code => "the number has no country code"
+      :no_digits => "the number has no digits after its country code"
+      :not_digits => "the number has something other than digits"
+    }
+  }
+}
+
+// Takes the digits exactly as they're given, so leave out the domestic prefix.
+pub fn Number.new(country_code: Str, digits: Str, extension: Str = "") -> Number fails NumberError {
+  if country_code.is_empty() { fail :no_country_code }
+  if digits.is_empty() { fail :no_digits }
+
+  Number {
+    country_code: Digits.of(country_code) else fail :not_digits,
+    digits: Digits.of(digits) else fail :not_digits,
+    extension: Digits.of(extension) else fail :not_digits,
+  }
+}

@@ -1,0 +1,68 @@
+import ./samples { anywhere, at, world }
+
+fn shown(country_code: Str, digits: Str, reader: Location) -> Text {
+  world().format(Number(country_code, digits), reader)
+}
+
+test "a foreign number starts with the reader's exit prefix" {
+  expect shown("44", "2079460958", at(each("US", "ca"))) == "011 44 20 7946 0958"
+  expect shown("1", "4065550123", at("RU")) == "810 1 406-555-0123"
+}
+
+test "a plus stands in for an exit prefix that's unknown or unwanted" {
+  reader = each(anywhere, at("JP"), at("ZZ"), Location { region: "US", prefers_plus: true })
+  expect shown("44", "2079460958", reader) == "+44 20 7946 0958"
+}
+
+test "the domestic prefix goes abroad only if the plan says so" {
+  expect shown("33", "199001234", anywhere) == "+33 1 99 00 12 34"
+  expect shown("999", "1234", anywhere) == "+999 061–234"
+  expect shown("999", "55", anywhere) == "+999 0655"
+}
+
+test "a subscriber's digit that looks like a prefix is kept" {
+  expect shown("39", "0612345678", anywhere) == "+39 06 1234 5678"
+  expect shown("7", "8121234567", anywhere) == "+7 812 123-45-67"
+}
+
+test "a number with no pattern, or no plan, is ungrouped" {
+  expect shown("44", "207946095", anywhere) == "+44 207946095"
+  expect shown("44", "20794609581", anywhere) == "+44 20794609581"
+  expect shown("81", "312345678", at("GB")) == "00 81 312345678"
+}
+
+test "an extension has the reader's label" {
+  number = Number("1", "4065550123", extension: "007")
+  expect world().format(number, anywhere) == "+1 406-555-0123 ext. 007"
+  expect world().format(number, at("FR")) == "00 1 406-555-0123 poste 007"
+}
+
+test "a number is made of digits" {
+  expect Number("", "1") fails :no_country_code
+  expect Number("1", "") fails :no_digits
+  expect Number("+1", "2") fails :not_digits
+  expect Number("1", "2 3") fails :not_digits
+  expect Number("1", "2", "x3") fails :not_digits
+}
+
+test "plans that can't be told apart are refused" {
+  first = Plan { country_code: "44", regions: ["GB"] }
+  expect Plans([
+    first,
+    Plan { country_code: each("4", "44", "441"), regions: [] },
+  ]) fails PlanError { problem: :clashing_country_code("44"), .. }
+  expect Plans([first, Plan { country_code: "1", regions: ["gb"] }]) fails PlanError {
+    country_code: "1",
+    problem: :repeated_region("gb"),
+  }
+
+  expect Plans([Plan { country_code: "1", regions: [""] }]) fails PlanError {
+    problem: :empty_region,
+    ..,
+  }
+}
+
+test "a plan's mistake is reported with the plan and the pattern" {
+  error = PlanError { country_code: "1", problem: :bad_pattern("Nxx", :unexpected('N')) }
+  expect "{error}" == `the plan for "1" is wrong: can't read "Nxx": 'N' can't stand there`
+}
