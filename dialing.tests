@@ -1,4 +1,4 @@
-import ./samples { anywhere, at, world }
+import ./samples { anywhere, at, london, montana, world }
 
 fn shown(country_code: Str, digits: Str, reader: Location) -> Text {
   world().format(Number(country_code, digits), reader)
@@ -31,10 +31,57 @@ test "a number with no pattern, or no plan, is ungrouped" {
   expect shown("81", "312345678", at("GB")) == "00 81 312345678"
 }
 
+test "a reader gets the shortest form that reaches the number" {
+  number = Number("44", "2079460958")
+  (reader, form, text) = each(
+    (london, Form.local, "7946 0958"),
+    (Location { region: "GB", area_code: "29" }, Form.national, "020 7946 0958"),
+    (at("GB"), Form.national, "020 7946 0958"),
+    (Location { region: "FR", area_code: "20" }, Form.international, "00 44 20 7946 0958"),
+  )
+
+  expect world().form(number, reader) == form
+  expect world().format(number, reader) == text
+}
+
+test "the national form is the pattern's" {
+  expect shown("1", "4065550123", at(each("US", "CA"))) == "(406) 555-0123"
+  expect shown("1", "8005550123", at("US")) == "1-800-555-0123"
+  expect shown("7", "8121234567", at("RU")) == "8 (812) 123-45-67"
+  expect shown("39", "0612345678", at("IT")) == "06 1234 5678"
+  expect shown("999", "1234", at("ZZ")) == "06–1–234"
+  expect shown("44", "207946095", london) == "0207946095"
+}
+
+test "the local form needs the whole area code, and a pattern that allows it" {
+  expect shown("1", "4065550123", montana) == "555-0123"
+  expect shown("49", "30123456", Location { region: "DE", area_code: "30" }) == "123456"
+  expect shown("1", "2125550123", Location { ..montana, area_code: "212" }) == "(212) 555-0123"
+  elsewhere = Location { ..montana, area_code: each("40", "4065", "1406", "4065550123", "40é") }
+  expect shown("1", "4065550123", elsewhere) == "(406) 555-0123"
+}
+
+test "a short form isn't used if it would be taken for a prefix" {
+  expect shown("44", "2002221234", london) == "020 0222 1234"
+  expect shown("44", "033199001234", london) == "00 44 033199001234"
+
+  plans = Plans([
+    Plan {
+      country_code: "9",
+      regions: ["ZZ"],
+      exit_prefix: "19",
+      patterns: [Pattern { digits: "x xxx", local: "xxx" }],
+    },
+  ])
+
+  expect plans.format(Number("9", "2195"), Location { region: "ZZ", area_code: "2" }) == "2 195"
+}
+
 test "an extension has the reader's label" {
   number = Number("1", "4065550123", extension: "007")
   expect world().format(number, anywhere) == "+1 406-555-0123 ext. 007"
   expect world().format(number, at("FR")) == "00 1 406-555-0123 poste 007"
+  expect world().format(number, montana) == "555-0123 ext. 007"
 }
 
 test "a number is made of digits" {

@@ -75,6 +75,17 @@ fn local_layout(source: Str, mask: Mask) -> Layout fails PlanProblem {
   local.layout
 }
 
+// Whether the national form has the domestic prefix.
+pub fn Rule.shows_prefix(self) -> Bool { @national.size > @mask.layout.size }
+
+// Returns the local form's layout, if what it leaves out is as long as this area code.
+pub fn Rule.local_after(self, area_code: Str) -> [Gap]? {
+  from self
+
+  local = try @local
+  if local.size + area_code.size == @mask.layout.size { local } else { none }
+}
+
 pub fn Country.has_region(self, region: Str) -> Bool {
   @regions.any(own => own.equals_no_case_ascii(region))
 }
