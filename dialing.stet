@@ -4,13 +4,14 @@
 pub module
 
 import ./core/country { Country }
+import ./core/forms
 import ./core/layout { Draft, Gap }
 import ./core/mask
 import ./core/number as numbers
 import ./core/plan as plans
 
 pub type Digits = layout.Digits
-
+pub type Form = forms.Form
 pub type Plan = plans.Plan
 pub type Pattern = plans.Pattern
 pub type PlanError = plans.PlanError
@@ -28,9 +29,6 @@ pub data Location {
   // Whether to show "+" in place of the exit prefix, as suits a mobile phone.
   prefers_plus: Bool = false,
 }
-
-// How much of a number the reader has to dial.
-pub type Form = local | national | international
 
 // Numbering plans that have been checked. Make one and keep it.
 pub type Plans { countries: List<Country> }
@@ -86,55 +84,14 @@ pub fn Plans.form(self, number: Number, reader: Location) -> Form {
 
 fn Plans.shortest_form(self, number: Number, reader: Location) -> (Form, Draft) {
   if @country_at(reader.region) is some(home) and home.code == number.country_code {
-    if local_form(number, home, reader.area_code) is some(draft) { return (:local, draft) }
-    if national_form(number, home) is some(draft) { return (:national, draft) }
+    if forms.local(number, home, reader.area_code) is some(draft) { return (:local, draft) }
+    if forms.national(number, home) is some(draft) { return (:national, draft) }
   }
 
-  (:international, international_form(number, @country_of(number), @exit_prefix_for(reader)))
+  (:international, forms.international(number, @country_of(number), @exit_prefix_for(reader)))
 }
 
 // It's empty if the reader is shown "+".
 fn Plans.exit_prefix_for(self, reader: Location) -> Digits {
   if reader.prefers_plus { "" } else { @country_at(reader.region)?.exit_prefix else "" }
-}
-
-// Returns none if the number can't be reached that way from this area.
-fn local_form(number: Number, home: Country, area_code: Str) -> Draft? {
-  rule = try home.rule_for(number.digits)
-  gaps = try rule.local_after(area_code)
-  digits = try number.digits.strip_prefix(area_code)
-
-  // The exchange would take the first digits for a prefix, and call someone else.
-  if has_prefix(digits, home.domestic_prefix) or has_prefix(digits, home.exit_prefix) {
-    return none
-  }
-
-  Draft().then("", digits, gaps)
-}
-
-// Returns none if dialing it would start a call abroad.
-fn national_form(number: Number, home: Country) -> Draft? {
-  rule = home.rule_for(number.digits)
-  prefix: Digits = if rule?.shows_prefix() else true { home.domestic_prefix } else { "" }
-  digits = prefix + number.digits
-  if has_prefix(digits, home.exit_prefix) { return none }
-  Draft().then("", digits, rule?.national else [])
-}
-
-// A plan leaves a prefix empty if it has none.
-fn has_prefix(digits: Str, prefix: Str) -> Bool {
-  not prefix.is_empty() and digits.starts_with(prefix)
-}
-
-fn international_form(number: Number, country: read Country?, exit_prefix: Digits) -> Draft {
-  start = leaving(exit_prefix, number.country_code)
-  known = country else return start.then(" ", number.digits)
-  layout = known.rule_for(number.digits)?.mask.layout else []
-  prefix: Digits = if known.keeps_prefix_abroad { known.domestic_prefix } else { "" }
-  start.then(" ", prefix).then(if prefix.is_empty() { " " } else { "" }, number.digits, layout)
-}
-
-// Starts a call abroad, as in "+44" or "011 44".
-fn leaving(exit_prefix: Digits, country_code: Digits) -> Draft {
-  Draft().then("", exit_prefix).then(if exit_prefix.is_empty() { "+" } else { " " }, country_code)
 }

@@ -1,0 +1,49 @@
+// The three ways to dial a number.
+
+import ./country { Country }
+import ./layout { Digits, Draft }
+import ./number { Number }
+
+// How much of a number the reader has to dial.
+pub type Form = local | national | international
+
+// Returns none if the number can't be reached that way from this area.
+pub fn local(number: Number, home: Country, area_code: Str) -> Draft? {
+  rule = try home.rule_for(number.digits)
+  gaps = try rule.local_after(area_code)
+  digits = try number.digits.strip_prefix(area_code)
+
+  // The exchange would take the first digits for a prefix, and call someone else.
+  if has_prefix(digits, home.domestic_prefix) or has_prefix(digits, home.exit_prefix) {
+    return none
+  }
+
+  Draft().then("", digits, gaps)
+}
+
+// Returns none if dialing it would start a call abroad.
+pub fn national(number: Number, home: Country) -> Draft? {
+  rule = home.rule_for(number.digits)
+  prefix: Digits = if rule?.shows_prefix() else true { home.domestic_prefix } else { "" }
+  digits = prefix + number.digits
+  if has_prefix(digits, home.exit_prefix) { return none }
+  Draft().then("", digits, rule?.national else [])
+}
+
+// A plan leaves a prefix empty if it has none.
+pub fn has_prefix(digits: Str, prefix: Str) -> Bool {
+  not prefix.is_empty() and digits.starts_with(prefix)
+}
+
+pub fn international(number: Number, country: read Country?, exit_prefix: Digits) -> Draft {
+  start = leaving(exit_prefix, number.country_code)
+  known = country else return start.then(" ", number.digits)
+  gaps = known.rule_for(number.digits)?.mask.layout else []
+  prefix: Digits = if known.keeps_prefix_abroad { known.domestic_prefix } else { "" }
+  start.then(" ", prefix).then(if prefix.is_empty() { " " } else { "" }, number.digits, gaps)
+}
+
+// Starts a call abroad, as in "+44" or "011 44".
+pub fn leaving(exit_prefix: Digits, country_code: Digits) -> Draft {
+  Draft().then("", exit_prefix).then(if exit_prefix.is_empty() { "+" } else { " " }, country_code)
+}
