@@ -1,0 +1,52 @@
+// Finds the digits in what a person has typed.
+
+import unicode
+import ./layout { Digits, Gap, Layout }
+import ./mask { is_separator }
+
+// A text, cut at its digits. There's a gap before each digit, and one more at the end.
+pub type Entry { pub readonly digits: Digits, pub readonly gaps: Layout }
+  where gaps.size == digits.size + 1
+
+// Digits of any script become ASCII, and so does a full-width plus.
+pub fn Entry.new(text: Str) -> Entry {
+  var digits = "", gaps: Layout = [], gap = ""
+  for char in text.chars {
+    if ascii_digit(char) is some(digit) {
+      digits.push(digit)
+      gaps.push(replace(edit gap, ""))
+    } else {
+      gap.push_char(if char == '＋' { '+' } else { char })
+    }
+  }
+
+  gaps.push(gap)
+  Entry { digits, gaps }
+}
+
+fn ascii_digit(char: Char) -> u8? { '0' + u8(try unicode.digit_value(char)) }
+
+// Whether it starts with a plus, apart from separators.
+pub fn Entry.has_plus(self) -> Bool { without_separators(@gaps[0]) == "+" }
+
+// Returns the first gap that means something, such as " ext. " or "#". The digits after it aren't
+// part of the number, and must never be joined to it.
+pub fn Entry.first_mark(self) -> Size? {
+  for at, gap in @gaps {
+    if not without_separators(gap).is_empty() and not (at == 0 and @has_plus()) { return at }
+  }
+
+  none
+}
+
+// Returns the digits of the number and its prefixes.
+pub fn Entry.dialed(self) -> Digits { @digits[..@first_mark() else @digits.size] }
+
+// Whether the `size` digits at `start` have brackets of their own, as the 0 in "+44 (0)20" does.
+pub fn Entry.is_bracketed(self, start: Size, size: Size) -> Bool {
+  @gaps.get(start + size) is some(after) and @gaps[start].has('(') and after.has(')')
+}
+
+pub fn without_separators(text: Str) -> Text {
+  Text.from_chars(text.char_list().filter(char => not is_separator(char)))
+}
