@@ -4,11 +4,13 @@
 pub module
 
 import ./core/country { Country }
+import ./core/entry { Entry }
 import ./core/forms
 import ./core/layout { Draft, Gap }
 import ./core/mask
 import ./core/number as numbers
 import ./core/plan as plans
+import ./core/reading { Route }
 
 pub type Digits = layout.Digits
 pub type Form = forms.Form
@@ -94,4 +96,25 @@ fn Plans.shortest_form(self, number: Number, reader: Location) -> (Form, Draft) 
 // It's empty if the reader is shown "+".
 fn Plans.exit_prefix_for(self, reader: Location) -> Digits {
   if reader.prefers_plus { "" } else { @country_at(reader.region)?.exit_prefix else "" }
+}
+
+// What to show for a number that's being typed.
+pub data Partial {
+  text: Text,
+  // For each digit that was typed, in order, its byte offset in `text`.
+  positions: List<Size>,
+}
+
+// Groups what has been typed so far. It adds and drops no digit, not even a prefix. Once the text
+// says something else, such as "ext.", the rest is left as it was typed.
+pub fn Plans.format_partial(self, typed: Str, reader: Location) -> Partial {
+  entry = Entry(typed)
+  written = entry.regrouped(@route(entry, reader).grouped().layout).write()
+  Partial { text: written.text, positions: written.positions }
+}
+
+fn Plans.route(self, entry: Entry, reader: Location) -> Route {
+  from self
+
+  Route(entry, @countries, @country_at(reader.region), reader.area_code)
 }

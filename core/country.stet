@@ -97,8 +97,16 @@ pub fn Country.rule_for(self, digits: Str) -> read Rule? {
   @most_specific(digits.size, rule => rule.mask.matches(digits))
 }
 
+// Returns the rule for a number that may be unfinished: the one that matches it as it is, or else
+// the most specific so far of those that it could come to match.
+pub fn Country.likeliest_rule(self, digits: Str) -> read Rule? {
+  from self
+
+  @rule_for(digits) else @most_specific(digits.size, rule => rule.mask.can_start_with(digits))
+}
+
 // Returns the most specific of the rules that `fits` numbers of this size. The first wins a tie.
-pub fn Country.most_specific(self, size: Size, fits: pure fn(Rule) -> Bool) -> read Rule? {
+fn Country.most_specific(self, size: Size, fits: pure fn(Rule) -> Bool) -> read Rule? {
   var best: Size? = none
   for at, rule in @rules {
     if not fits(rule) { continue }

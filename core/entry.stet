@@ -1,7 +1,7 @@
 // Finds the digits in what a person has typed.
 
 import unicode
-import ./layout { Digits, Gap, Layout }
+import ./layout { Digits, Gap, Layout, Written, spread }
 import ./mask { is_separator }
 
 // A text, cut at its digits. There's a gap before each digit, and one more at the end.
@@ -45,6 +45,24 @@ pub fn Entry.dialed(self) -> Digits { @digits[..@first_mark() else @digits.size]
 // Whether the `size` digits at `start` have brackets of their own, as the 0 in "+44 (0)20" does.
 pub fn Entry.is_bracketed(self, start: Size, size: Size) -> Bool {
   @gaps.get(start + size) is some(after) and @gaps[start].has('(') and after.has(')')
+}
+
+// Returns this entry with a new layout for its dialed digits. No separator is left at the end,
+// where it would come back each time that it was deleted.
+pub fn Entry.regrouped(self, layout: [Gap]) -> Entry {
+  var gaps = copy layout
+  gaps.extend(@gaps[layout.size..])
+  if @first_mark() is none {
+    gaps[@digits.size] = if @digits.is_empty() and @has_plus() { "+" } else { "" }
+  }
+
+  Entry { digits: @digits, gaps }
+}
+
+pub fn Entry.write(self) -> Written {
+  var written = spread(@digits, @gaps[..@digits.size])
+  written.text.add(@gaps[@digits.size])
+  written
 }
 
 pub fn without_separators(text: Str) -> Text {

@@ -1,7 +1,7 @@
 // The three ways to dial a number.
 
 import ./country { Country }
-import ./layout { Digits, Draft }
+import ./layout { Digits, Draft, Gap }
 import ./number { Number }
 
 // How much of a number the reader has to dial.
@@ -40,10 +40,15 @@ pub fn international(number: Number, country: read Country?, exit_prefix: Digits
   known = country else return start.then(" ", number.digits)
   gaps = known.rule_for(number.digits)?.mask.layout else []
   prefix: Digits = if known.keeps_prefix_abroad { known.domestic_prefix } else { "" }
-  start.then(" ", prefix).then(if prefix.is_empty() { " " } else { "" }, number.digits, gaps)
+  after_code(start, prefix, number.digits, gaps)
 }
 
 // Starts a call abroad, as in "+44" or "011 44".
 pub fn leaving(exit_prefix: Digits, country_code: Digits) -> Draft {
   Draft().then("", exit_prefix).then(if exit_prefix.is_empty() { "+" } else { " " }, country_code)
+}
+
+// Adds what follows a country code. A prefix joins the number's first group.
+pub fn after_code(take start: Draft, prefix: Digits, digits: Digits, gaps: [Gap]) -> Draft {
+  start.then(" ", prefix).then(if prefix.is_empty() { " " } else { "" }, digits, gaps)
 }

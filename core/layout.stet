@@ -15,7 +15,7 @@ pub data Written { text: Text, positions: List<Size> }
 pub spec fn digits_in(text: [u8]) -> [u8] { text.filter(byte => byte.is_digit()) }
 
 // Writes each digit after its gap.
-fn spread(digits: Digits, layout: [Gap]) -> Written {
+pub fn spread(digits: Digits, layout: [Gap]) -> Written {
   require layout.size == digits.size
 
   claim digits_in(result.text) == digits.bytes

@@ -1,0 +1,131 @@
+// Works out which of the digits that someone dials are prefixes, and which are the subscriber's.
+// Where a subscriber's number can start like a prefix, there's more than one answer.
+
+import ./country { Country }
+import ./entry { Entry }
+import ./forms { Form, after_code, has_prefix, leaving }
+import ./layout { Digits, Draft }
+
+// Where some dialed digits lead. If no plan applies, all that's known is how to write them.
+pub type Route = known(Call) | unknown_code(Draft) | unknown_home(Draft)
+
+pub data Call {
+  country: read Country,
+  // Any exit prefix and country code.
+  start: Draft,
+  // The digits after those, and the ways to read them.
+  digits: Digits,
+  readings: List<Reading>,
+}
+
+// One way to understand the digits after any country code.
+pub data Reading {
+  form: Form,
+  // The domestic prefix, if the digits start with it.
+  prefix: Digits = "",
+  // The reader's area code, if the digits leave it out.
+  area_code: Digits = "",
+  rest: Digits,
+}
+
+pub fn Route.new(entry: Entry, countries: [Country], home: read Country?, area_code: Str) -> Route {
+  from countries, home
+
+  if entry.has_plus() { return route_abroad(entry, countries, "") }
+  digits = entry.dialed()
+  country = home else return :unknown_home(Draft().then("", digits))
+  if has_prefix(digits, country.exit_prefix) {
+    return route_abroad(entry, countries, country.exit_prefix)
+  }
+
+  :known(Call { country, start: Draft(), readings: at_home(country, area_code, digits), digits })
+}
+
+fn route_abroad(entry: Entry, countries: [Country], exit_prefix: Digits) -> Route {
+  from countries
+
+  dialed = entry.dialed()
+  foreign = dialed[exit_prefix.size..]
+  country = countries.first_where(each => foreign.starts_with(each.code))
+    else return :unknown_code(leaving(exit_prefix, foreign))
+
+  start = leaving(exit_prefix, country.code)
+  digits = foreign[country.code.size..]
+  is_bracketed = entry.is_bracketed(start.digits.size, country.domestic_prefix.size)
+  :known(Call { country, start, digits, readings: abroad(country, digits, is_bracketed) })
+}
+
+// Returns the ways to read digits that are dialed inside a country, likeliest first.
+fn at_home(home: Country, area_code: Str, digits: Digits) -> List<Reading> {
+  whole = Reading { form: :national, rest: digits }
+  if with_prefix(:national, home, digits) is some(prefixed) { return [prefixed, whole] }
+  area = Digits.of(area_code) else return [whole]
+  [Reading { form: :local, area_code: area, rest: digits }, whole]
+}
+
+// Returns the ways to read the digits after a country code, likeliest first.
+fn abroad(country: Country, digits: Digits, is_prefix_bracketed: Bool) -> List<Reading> {
+  whole = Reading { form: :international, rest: digits }
+  prefixed = with_prefix(:international, country, digits) else return [whole]
+  if country.keeps_prefix_abroad or is_prefix_bracketed { return [prefixed] }
+
+  // People often leave the prefix in. But if a subscriber's number can start that way, taking it
+  // for a prefix could lose one of their digits.
+  if country.likeliest_rule(prefixed.prefix) is none { [whole, prefixed] } else { [whole] }
+}
+
+fn with_prefix(form: Form, country: Country, digits: Digits) -> Reading? {
+  prefix = country.domestic_prefix
+  if has_prefix(digits, prefix) {
+    Reading { form, prefix, rest: digits[prefix.size..] }
+  } else {
+    none
+  }
+}
+
+fn Reading.subscriber(self) -> Digits { @area_code + @rest }
+
+// Whether this is a whole number, with all that has to be dialed to reach it.
+fn Reading.is_dialable(self, country: Country) -> Bool {
+  rule = country.rule_for(@subscriber()) else return false
+  match @form {
+    :local => rule.local_after(@area_code) is not none
+    :national => not @prefix.is_empty() or not rule.shows_prefix()
+    :international => true
+  }
+}
+
+// Groups digits that may be unfinished.
+pub fn Route.grouped(self) -> Draft {
+  match self {
+    :known(call) => call.grouped()
+    :unknown_code(draft) | :unknown_home(draft) => draft
+  }
+}
+
+// Goes by a reading that could be dialed as it is, or else by the first that could come to match.
+fn Call.grouped(self) -> Draft {
+  first = @readings.find_where(reading => reading.is_dialable(@country)) else 0
+  for reading in @readings[first..] {
+    if reading.grouped(@country, @start) is some(draft) { return draft }
+  }
+
+  @start.then(if @start.digits.is_empty() { "" } else { " " }, @digits)
+}
+
+fn Reading.grouped(self, country: Country, take start: Draft) -> Draft? {
+  rule = try country.likeliest_rule(@subscriber())
+  match @form {
+    :local => start.then("", @rest, try rule.local_after(@area_code))
+    // A layout that has room for the prefix would put every other digit in the wrong place.
+    :national if @prefix.is_empty() and rule.shows_prefix() =>
+      start.then("", @rest, rule.mask.layout)
+    :national if @prefix.is_empty() or rule.shows_prefix() =>
+      start.then("", @prefix + @rest, rule.national)
+    :national => start.then("", @prefix).then(" ", @rest, rule.national)
+    :international if @prefix.is_empty() or country.keeps_prefix_abroad =>
+      after_code(start, @prefix, @rest, rule.mask.layout)
+    // A digit that was typed has to stay, so the brackets say that it isn't dialed.
+    :international => start.then(" (", @prefix).then(")", @rest, rule.mask.layout)
+  }
+}

@@ -1,0 +1,72 @@
+import dialing { Location, Pattern, Plan, Plans }
+import ../samples { anywhere, at, london, montana, world }
+
+fn shown(typed: Str, reader: Location) -> Text { world().format_partial(typed, reader).text }
+
+// Returns what a field shows after each key, joined by bars.
+fn steps(keys: Str, reader: Location) -> Text {
+  var field = "", seen = List<Text>()
+  for key in keys.chars {
+    field = shown("{field}{key}", reader)
+    seen.push(field)
+  }
+
+  seen.join("|")
+}
+
+test "a number is grouped as it's typed" {
+  expect steps("0207946095", london)
+    == "0|02|020|020 7|020 79|020 794|020 7946|020 7946 0|020 7946 09|020 7946 095"
+  expect steps("4065550", at("US")) == "(4|(40|(406|(406) 5|(406) 55|(406) 555|(406) 555-0"
+  expect steps("+44207", anywhere) == "+|+4|+44|+44 2|+44 20|+44 20 7"
+  expect steps("0113319", montana) == "0|01|011|011 3|011 33|011 33 1|011 33 1 9"
+}
+
+test "a number is local until it's too long" {
+  expect shown("5550123", montana) == "555-0123"
+  expect shown("406-55501", montana) == "(406) 555-01"
+}
+
+test "the domestic prefix is neither added nor dropped" {
+  expect shown("207946", at("GB")) == "20 7946"
+  expect shown("1406555", montana) == "1 (406) 555"
+  expect shown("1800555", montana) == "1-800-555"
+  expect shown("88121", at("RU")) == "8 (812) 1"
+  expect shown("8121", at("RU")) == "812 1"
+  expect shown("+440207", anywhere) == "+44 (0)20 7"
+  expect shown("+9990612", anywhere) == "+999 061–2"
+}
+
+test "digits that can't come to match are ungrouped" {
+  expect shown("020 7946 09581", london) == "020794609581"
+  expect shown("+44 9 9 9", london) == "+44 999"
+  expect shown("+81 3 12", london) == "+81312"
+  expect shown("020 7946", anywhere) == "0207946"
+}
+
+test "a whole number beats one that's unfinished" {
+  patterns: List<Pattern> = [
+    Pattern { digits: "2 xx-xx", local: "xx-xx" },
+    Pattern { digits: "1xx", national: "xxx" },
+  ]
+
+  plans = Plans([Plan { country_code: "9", regions: ["ZZ"], domestic_prefix: "0", patterns }])
+  expect plans.format_partial("112", Location { region: "ZZ", area_code: "2" }).text == "112"
+}
+
+test "what follows the number is left as it was typed" {
+  expect shown("02079460958 ext. 12", london) == "020 7946 0958 ext. 12"
+  expect shown("02079460958 ex", london) == "020 7946 0958 ex"
+  expect shown("1800-FLOWERS", montana) == "1-800-FLOWERS"
+  expect shown("*31# 0207946", london) == "*31# 0207946"
+}
+
+test "no separator trails, so a backspace always removes a digit" {
+  expect shown("(406) ", at("US")) == "(406"
+  expect shown(each("", "(", " - "), at("US")) == ""
+}
+
+test "each digit's position is reported" {
+  partial = world().format_partial("٤٠٦５5x1", at("US"))
+  expect partial.text == "(406) 55x1" and partial.positions == [1, 2, 3, 6, 7, 9]
+}
