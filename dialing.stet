@@ -6,7 +6,7 @@ pub module
 import ./core/country { Country }
 import ./core/entry { Entry }
 import ./core/forms
-import ./core/layout { Draft, Gap }
+import ./core/layout { Draft, Gap, Written }
 import ./core/mask
 import ./core/number as numbers
 import ./core/plan as plans
@@ -103,14 +103,21 @@ pub data Partial {
   text: Text,
   // For each digit that was typed, in order, its byte offset in `text`.
   positions: List<Size>,
+  // The byte offset in `text` where the cursor belongs.
+  cursor: Size,
 }
 
 // Groups what has been typed so far. It adds and drops no digit, not even a prefix. Once the text
 // says something else, such as "ext.", the rest is left as it was typed.
-pub fn Plans.format_partial(self, typed: Str, reader: Location) -> Partial {
+// `cursor` is a byte offset in `typed`, and by default its end.
+pub fn Plans.format_partial(self, typed: Str, reader: Location, cursor: Size? = none) -> Partial {
+  require (cursor else 0) <= typed.size, "the cursor is past the end of the text"
+
   entry = Entry(typed)
-  written = entry.regrouped(@route(entry, reader).grouped().layout).write()
-  Partial { text: written.text, positions: written.positions }
+  shown = entry.regrouped(@route(entry, reader).grouped().layout)
+  Written { text, positions } = shown.write()
+  passed = Entry(typed.first_bytes(cursor else typed.size))
+  Partial { text, cursor: shown.offset_after(passed, positions), positions }
 }
 
 fn Plans.route(self, entry: Entry, reader: Location) -> Route {

@@ -65,6 +65,17 @@ pub fn Entry.write(self) -> Written {
   written
 }
 
+// Returns where a cursor belongs once this entry is written, with its digits at `positions`. The
+// cursor stays after the digits that it had `passed`, and after what's left of the text that
+// followed them.
+pub fn Entry.offset_after(self, passed: Entry, positions: [Size]) -> Size {
+  count = passed.digits.size
+  start = if count == 0 { 0 } else { positions[count - 1] + 1 }
+  gap = @gaps[count]
+  if count == 0 and passed.has_plus() and gap == "+" { return gap.size }
+  start + gap.common_prefix(passed.gaps[count]).size
+}
+
 pub fn without_separators(text: Str) -> Text {
   Text.from_chars(text.char_list().filter(char => not is_separator(char)))
 }

@@ -70,3 +70,34 @@ test "each digit's position is reported" {
   partial = world().format_partial("٤٠٦５5x1", at("US"))
   expect partial.text == "(406) 55x1" and partial.positions == [1, 2, 3, 6, 7, 9]
 }
+
+// A bar marks the cursor, in what's typed and in the result.
+fn moved(typed: Str) -> Text {
+  partial = world().format_partial(typed.replace("|", ""), at("US"), cursor: typed.find('|'))
+  "{partial.text[..partial.cursor]}|{partial.text[partial.cursor..]}"
+}
+
+test "the cursor follows its digit" {
+  expect moved("(4065|") == "(406) 5|"
+  expect moved("(406) 75|55-012") == "(406) 75|5-5012"
+  expect moved("(4096|) 555") == "(409) 6|55-5"
+  expect moved("|406") == "|(406"
+  expect moved("４０|６") == "(40|6"
+  expect moved("+9990612|3") == "+999 061–2|3"
+}
+
+test "the cursor can move through separators, and a backspace steps over one" {
+  expect moved("(406) |555") == "(406) |555"
+  expect moved("(406)|555") == "(406)| 555"
+  expect moved("(406) |") == "(406|"
+}
+
+test "the cursor keeps its side of a plus, and its place in an extension's label" {
+  expect moved(each("+|", " +|", "＋ |")) == "+|"
+  expect moved("|+44") == "|+44"
+  expect moved("(+|44") == "+|44"
+  expect moved("4065 ex|t. 1") == "(406) 5 ex|t. 1"
+}
+
+expect world().format_partial("4065 ex", at("US")).cursor == "(406) 5 ex".size
+expect world().format_partial("４０", at("US"), cursor: 4).cursor == 2
