@@ -3,8 +3,9 @@
 
 pub module
 
+import unicode
 import ./core/country { Country }
-import ./core/entry { Entry }
+import ./core/entry { Entry, without_separators }
 import ./core/forms
 import ./core/layout { Draft, Gap, Written }
 import ./core/mask
@@ -118,6 +119,35 @@ pub fn Plans.format_partial(self, typed: Str, reader: Location, cursor: Size? = 
   Written { text, positions } = shown.write()
   passed = Entry(typed.first_bytes(cursor else typed.size))
   Partial { text, cursor: shown.offset_after(passed, positions), positions }
+}
+
+// Reads a finished number, as `format` writes it or as someone at `writer` would type it.
+pub fn Plans.parse(self, text: Str, writer: Location = Location {}) -> Number fails NumberError {
+  entry = Entry(text)
+  extension = @extension_in(entry) else fail :not_digits
+  if entry.digits.is_empty() { fail :no_digits }
+
+  match @route(entry, writer) {
+    :known(call) => Number(call.country.code, call.subscriber() else fail :unrecognized, extension)
+    :unknown_code(_) => fail :unknown_country_code
+    :unknown_home(_) => fail :no_country_code
+  }
+}
+
+// These are in lower case, with no separators. The plans' own labels count too.
+const common_extension_labels: List<Text> = ["x", "ext", ",ext", ";ext=", "extension", "#", ","]
+
+// Returns the extension, which may be empty, or none if anything else follows the number.
+fn Plans.extension_in(self, entry: Entry) -> Digits? {
+  at = entry.first_mark() else return ""
+  label = without_separators(entry.gaps[at])
+  is_label = common_extension_labels.has(label.lower_ascii())
+    or @countries.any(
+      each => unicode.equals_no_case(without_separators(each.extension_label), label)
+    )
+
+  is_last_mark = entry.gaps[at + 1..].all(gap => without_separators(gap).is_empty())
+  if is_label and is_last_mark and 0 < at < entry.digits.size { entry.digits[at..] } else { none }
 }
 
 fn Plans.route(self, entry: Entry, reader: Location) -> Route {

@@ -12,14 +12,21 @@ pub type Number {
 
 pub Number is Equal
 
-pub type NumberError = no_country_code | no_digits | not_digits
+pub type NumberError =
+  | no_country_code
+  | unknown_country_code
+  | no_digits
+  | not_digits
+  | unrecognized
 
 NumberError is Shown {
   fn text(self) -> Text {
     match self {
       :no_country_code => "the number has no country code"
-      :no_digits => "the number has no digits after its country code"
+      :unknown_country_code => "there's no plan for the number's country code"
+      :no_digits => "the number has no digits of its own"
       :not_digits => "the number has something other than digits"
+      :unrecognized => "the number matches no pattern, so it needs its country code"
     }
   }
 }

@@ -95,6 +95,18 @@ fn Reading.is_dialable(self, country: Country) -> Bool {
   }
 }
 
+// Returns the subscriber's own digits in a finished number. Returns none for one that was dialed at
+// home and matches no pattern, since a guess at its prefix or its area code could change it.
+pub fn Call.subscriber(self) -> Digits? {
+  chosen = @readings.first_where(reading => reading.is_dialable(@country))
+    else @readings.first_where(
+      reading => reading.form == :national and @country.rule_for(reading.rest) is not none
+    )
+    else @readings.first_where(reading => reading.form == :international)
+
+  chosen?.subscriber()
+}
+
 // Groups digits that may be unfinished.
 pub fn Route.grouped(self) -> Draft {
   match self {

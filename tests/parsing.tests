@@ -1,0 +1,45 @@
+import dialing { Location, Number }
+import ../samples { at, london, montana, world }
+
+test "every form of a number reads as the same one" {
+  text = each(
+    "+442079460958",
+    "00 44 20 7946 0958",
+    "+44 (0)20 7946 0958",
+    "+44 020 7946 0958",
+    "(020) 7946-0958",
+    "20 7946 0958",
+    "7946 0958",
+  )
+  expect world().parse(text, london) == Number("44", "2079460958")
+}
+
+test "a subscriber's digit isn't taken for a prefix" {
+  expect world().parse(each("8 843 212-34-56", "843 212-34-56"), at("RU")).digits == "8432123456"
+  expect world().parse("+7 843 212-34-567").digits == "84321234567"
+  expect world().parse("+7 (8) 843 212-34-56").digits == "8432123456"
+  expect world().parse("+39 (0)6 1234 5678").digits == "0612345678"
+}
+
+expect world().parse(each("+999 061–234", "+999 1234")).digits == "1234"
+
+test "a number that matches no pattern needs its country code" {
+  expect world().parse(each("+44 800 1111", "+44 (0)800 1111")) == Number("44", "8001111")
+  expect world().parse("0800 1111", london) fails :unrecognized
+  expect world()
+    .parse("555-0123", Location { ..montana, area_code: each("", "212") }) fails :unrecognized
+}
+
+test "an extension follows a label" {
+  label = each("x", " Ext. ", ", ext. ", ";ext=", " #", " Poste ")
+  expect world().parse("555-0123{label}007", montana) == Number("1", "4065550123", "007")
+}
+
+test "other text is refused, so that no digit is dropped or joined to the number" {
+  text = each("1-800-FLOWERS", "555-0123 or 24", "555-0123 x", "555-0123 x1 x2", "x12")
+  expect world().parse(text, montana) fails :not_digits
+}
+
+expect world().parse(each("", "+", "+44")) fails :no_digits
+expect world().parse("020 7946 0958") fails :no_country_code
+expect world().parse("+81 3 1234 5678") fails :unknown_country_code
