@@ -146,8 +146,12 @@ fn Plans.extension_in(self, entry: Entry) -> Digits? {
       each => unicode.equals_no_case(without_separators(each.extension_label), label)
     )
 
-  is_last_mark = entry.gaps[at + 1..].all(gap => without_separators(gap).is_empty())
-  if is_label and is_last_mark and 0 < at < entry.digits.size { entry.digits[at..] } else { none }
+  if not is_label or at == 0 or at == entry.digits.size { return none }
+
+  // "x12/34" is two extensions, and not 1234.
+  is_one_run = entry.gaps[at + 1..entry.digits.size].all(gap => gap.is_blank())
+  is_last = without_separators(entry.gaps[entry.digits.size]).is_empty()
+  if is_one_run and is_last { entry.digits[at..] } else { none }
 }
 
 fn Plans.route(self, entry: Entry, reader: Location) -> Route {

@@ -36,7 +36,15 @@ test "an extension follows a label" {
 }
 
 test "other text is refused, so that no digit is dropped or joined to the number" {
-  text = each("1-800-FLOWERS", "555-0123 or 24", "555-0123 x", "555-0123 x1 x2", "x12")
+  text = each(
+    "1-800-FLOWERS",
+    "555-0123 or 24",
+    "555-0123 x",
+    "555-0123 x1 x2",
+    "x12",
+    "555-0123 x12/34",
+    "555-0123 x1a",
+  )
   expect world().parse(text, montana) fails :not_digits
 }
 
