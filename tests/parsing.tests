@@ -51,3 +51,8 @@ test "other text is refused, so that no digit is dropped or joined to the number
 expect world().parse(each("", "+", "+44")) fails :no_digits
 expect world().parse("020 7946 0958") fails :no_country_code
 expect world().parse("+81 3 1234 5678") fails :unknown_country_code
+
+test "any text is refused or read, and then keeps its country" (ending: Text) {
+  number = world().parse("+44 {ending}") catch _ { return }
+  expect number.country_code == "44"
+}

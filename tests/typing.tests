@@ -1,4 +1,4 @@
-import dialing { Location, Pattern, Plan, Plans }
+import dialing { Location, Number, Pattern, Plan, Plans }
 import ../samples { anywhere, at, london, montana, world }
 
 fn shown(typed: Str, reader: Location) -> Text { world().format_partial(typed, reader).text }
@@ -101,3 +101,26 @@ test "the cursor keeps its side of a plus, and its place in an extension's label
 
 expect world().format_partial("4065 ex", at("US")).cursor == "(406) 5 ex".size
 expect world().format_partial("４０", at("US"), cursor: 4).cursor == 2
+
+test "a number that's typed as it's shown ends up the same, and reads back" {
+  number = each(
+    Number("1", "4065550123"),
+    Number("1", "8005550123"),
+    Number("44", "2079460958"),
+    Number("49", "30123456"),
+    Number("39", "0612345678"),
+    Number("7", "8121234567"),
+    Number("999", "1234"),
+  )
+
+  reader = each(anywhere, london, montana, at("IT"), at("RU"), at("ZZ"), at("DE"))
+  text = world().format(number, reader)
+  expect steps(text, reader).split('|').last() == text
+  expect world().parse(text, reader) == number
+}
+
+test "any text can be formatted, and doing it again changes no digit's value" (typed: Text) {
+  once = world().format_partial(typed, london)
+  twice = world().format_partial(once.text, london)
+  expect once.positions.map(i => once.text[i]) == twice.positions.map(i => twice.text[i])
+}

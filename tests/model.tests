@@ -1,0 +1,158 @@
+// Compares the package with a plain model, on generated plans. They use few digits, so that
+// patterns often overlap and numbers often start like a prefix.
+
+import dialing { Location, Number, Pattern, Plan, Plans }
+
+table Place | source: Str | allows: Str {
+  zero      | "0"         | "0"
+  one       | "1"         | "1"
+  low       | "[01]"      | "01"
+  high      | "[1-9]"     | "123456789"
+  wild      | "x"         | "0123456789"
+}
+
+table Key | digit: Str {
+  zero    | "0"
+  one     | "1"
+  two     | "2"
+}
+
+table Prefix | digits: Str {
+  absent     | ""
+  zero       | "0"
+  zeros      | "00"
+  long       | "012"
+}
+
+type Few = Int where 0 <= it <= 2
+
+data Shape { area: Place, rest: [Place; 2], optional: Few, hides_prefix: Bool, has_local: Bool }
+data Sample { shapes: List<Shape>, exit: Prefix, domestic: Prefix, keeps_prefix: Bool }
+
+// Each pattern has its own number of dashes, so the output shows which one won.
+fn dashes(index: Size) -> Text { "-".repeat(index + 1) }
+
+fn Sample.plans(self) -> Plans {
+  var patterns = List<Pattern>()
+  for index, shape in @shapes {
+    rest = shape.rest.map(place => place.source).join("") + "?".repeat(shape.optional)
+    patterns.push(Pattern {
+      digits: "{shape.area.source}{dashes(index)}{rest}",
+      national: "({@national_prefix(shape)}x){dashes(index)}{rest}",
+      local: if shape.has_local { "x.x" + "?".repeat(shape.optional) } else { none },
+    })
+  }
+
+  Plans([
+    Plan {
+      country_code: "9",
+      regions: ["ZZ"],
+      exit_prefix: @exit.digits,
+      domestic_prefix: @domestic.digits,
+      keeps_prefix_abroad: @keeps_prefix,
+      patterns,
+    },
+  ])
+}
+
+fn Sample.national_prefix(self, shape: Shape) -> Text {
+  if shape.hides_prefix and not @keeps_prefix { "" } else { @domestic.digits }
+}
+
+fn Sample.winner(self, digits: Str) -> Size? {
+  var ranked = List<(Int, Int, Size)>()
+  for index, shape in @shapes {
+    places = [shape.area, shape.rest[0], shape.rest[1]]
+    var count = if 3 <= digits.size <= 3 + shape.optional { 1 } else { continue }
+    for at, place in places {
+      count *= if place.allows.has(digits[at]) { place.allows.size } else { 0 }
+    }
+
+    if count > 0 { ranked.push((count, shape.optional, index)) }
+  }
+
+  (try ranked.min()).2
+}
+
+fn Sample.abroad(self, digits: Str) -> Text {
+  prefix = if @keeps_prefix { @domestic.digits } else { "" }
+  index = @winner(digits) else return "9 {prefix}{digits}"
+  "9 {prefix}{digits[..1]}{dashes(index)}{digits[1..]}"
+}
+
+fn starts(digits: Str, prefix: Prefix) -> Bool {
+  prefix != :absent and digits.starts_with(prefix.digits)
+}
+
+fn Sample.at_home(self, digits: Str, area_code: Str) -> Text {
+  var prefix: Text = @domestic.digits, national = "{prefix}{digits}"
+  if @winner(digits) is some(index) {
+    (area, rest) = (digits[..1], digits[1..])
+    is_mistaken = starts(rest, @domestic) or starts(rest, @exit)
+    if @shapes[index].has_local and area == area_code and not is_mistaken {
+      return "{rest[..1]}.{rest[1..]}"
+    }
+
+    prefix = @national_prefix(@shapes[index])
+    national = "({prefix}{area}){dashes(index)}{rest}"
+  }
+
+  if starts(prefix + digits, @exit) { "{@exit.digits} {@abroad(digits)}" } else { national }
+}
+
+test "formatting agrees with the model" (sample: Sample, keys: [Key; 6], area: Key) {
+  plans = sample.plans()
+  home = Location { region: "ZZ", area_code: area.digit }
+  for size in 1..=6 {
+    digits = keys[..size].map(key => key.digit).join("")
+    number = Number("9", digits)
+    expect plans.format(number, Location {}) == "+{sample.abroad(digits)}"
+    expect plans.format(number, home) == sample.at_home(digits, area.digit)
+  }
+}
+
+test "a matching number's international form reads back" (sample: Sample, keys: [Key; 5]) {
+  plans = sample.plans()
+  for size in 3..=5 {
+    number = Number("9", keys[..size].map(key => key.digit).join(""), extension: "7")
+    if sample.winner(number.digits) is none { continue }
+    text = plans.format(number, Location {})
+    expect plans.parse(text) == number
+    expect plans.format_partial(text, Location {}).text == text
+  }
+}
+
+table Stroke | typed: Str | digit: Str {
+  zero       | "0"        | "0"
+  one        | "1"        | "1"
+  two        | "2"        | "2"
+  arabic     | "١"        | "1"
+  wide       | "０"       | "0"
+  plus       | "+"        | ""
+  open       | "("        | ""
+  close      | ")"        | ""
+  dash       | "–"        | ""
+  letter     | "é"        | ""
+}
+
+fn digits_of(text: Str) -> List<u8> { text.bytes.filter(byte => byte is '0'..='9') }
+
+test "typing keeps every digit, and the cursor between the same two" (
+  sample: Sample,
+  strokes: List<Stroke>,
+  has_plus: Bool,
+) {
+  plans = sample.plans()
+  home = Location { region: "ZZ", area_code: "1" }
+  start = if has_plus { "+" } else { "" }
+  typed = start + strokes.map(stroke => stroke.typed).join("")
+  digits = strokes.map(stroke => stroke.digit).join("")
+  for count in 0..=strokes.size {
+    cursor = start.size + strokes[..count].sum(stroke => stroke.typed.size)
+    partial = plans.format_partial(typed, home, cursor)
+    expect digits_of(partial.text) == digits.bytes
+    expect partial.positions.map(at => partial.text[at]) == digits.bytes
+    expect digits_of(partial.text[..partial.cursor]).size
+      == strokes[..count].sum(stroke => stroke.digit.size)
+  }
+}
