@@ -7,7 +7,7 @@ import unicode
 import ./core/country { Country }
 import ./core/entry { Entry, without_separators }
 import ./core/forms
-import ./core/layout { Draft, Gap, Written }
+import ./core/layout { Draft, Gap, Written, digits_in }
 import ./core/mask
 import ./core/number as numbers
 import ./core/plan as plans
@@ -75,17 +75,50 @@ fn Plans.country_of(self, number: Number) -> read Country? {
 
 // Writes a number the way that it's dialed from the reader's location.
 pub fn Plans.format(self, number: Number, reader: Location) -> Text {
+  claim digits_in(result) == @dialed(number, reader, @form(number, reader)) + number.extension.bytes
+
   (_, draft) = @shortest_form(number, reader)
   label: Gap = @country_at(reader.region)?.extension_label else plans.default_extension_label
   draft.then(label, number.extension).write().text
 }
 
+// The digits that each form must have: the subscriber's own, after nothing but the form's prefixes.
+// The local form leaves out the reader's own area code.
+spec fn Plans.dialed(self, number: Number, reader: Location, form: Form) -> [u8] {
+  own = number.digits.bytes
+  match form {
+    :local => own.last_items(own.size - reader.area_code.size)
+    :national => if @country_at(reader.region) is some(home)
+        and (home.rule_for(number.digits)?.shows_prefix() else true) {
+      home.domestic_prefix.bytes + own
+    } else {
+      own
+    }
+    :international => {
+      start = @exit_prefix_for(reader).bytes + number.country_code.bytes
+      if @country_of(number) is some(country) and country.keeps_prefix_abroad {
+        start + country.domestic_prefix.bytes + own
+      } else {
+        start + own
+      }
+    }
+  }
+}
+
 // Returns the form that `format` uses.
 pub fn Plans.form(self, number: Number, reader: Location) -> Form {
+  // A short form is only for a reader whom it connects to the number.
+  claim result == :international or @country_at(reader.region)?.code == number.country_code
+  claim if result == :local {
+    not reader.area_code.is_empty() and number.digits.starts_with(reader.area_code)
+  }
+
   @shortest_form(number, reader).0
 }
 
 fn Plans.shortest_form(self, number: Number, reader: Location) -> (Form, Draft) {
+  claim result.1.digits.bytes == @dialed(number, reader, result.0)
+
   if @country_at(reader.region) is some(home) and home.code == number.country_code {
     if forms.local(number, home, reader.area_code) is some(draft) { return (:local, draft) }
     if forms.national(number, home) is some(draft) { return (:national, draft) }

@@ -17,6 +17,7 @@ pub data Country {
 
 // A pattern that has been checked.
 pub data Rule { mask: Mask, national: Layout, local: Layout? }
+  where local is not some(gaps) or gaps.size < mask.layout.size
 
 pub fn Country.new(plan: Plan) -> Country fails PlanProblem {
   code = Digits.of(plan.country_code) else fail :bad_country_code
@@ -93,6 +94,16 @@ pub fn Country.has_region(self, region: Str) -> Bool {
 // Returns the most specific rule that matches a whole number.
 pub fn Country.rule_for(self, digits: Str) -> read Rule? {
   from self
+
+  claim (result is none) == every rule in @rules { not rule.mask.matches(digits) }
+  claim if result is some(best) { @rules.has(best) and best.mask.matches(digits) }
+  claim if result is some(best) {
+    every rule in @rules {
+      if rule.mask.matches(digits) {
+        best.mask.breadth(digits.size) <= rule.mask.breadth(digits.size)
+      }
+    }
+  }
 
   @most_specific(digits.size, rule => rule.mask.matches(digits))
 }

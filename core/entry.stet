@@ -14,6 +14,8 @@ pub fn Entry.new(text: Str) -> Entry {
   for char in text.chars {
     if ascii_digit(char) is some(digit) {
       digits.push(digit)
+
+      // allow(slow-guard): each gap is checked once, so the work is linear.
       gaps.push(replace(edit gap, ""))
     } else {
       gap.push_char(if char == '＋' { '+' } else { char })

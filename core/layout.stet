@@ -42,6 +42,8 @@ pub fn Draft.new() -> Draft { Draft {} }
 // Adds a part after `gap`, unless the part is empty. The layout may have room for more digits than
 // there are, and those that it has no room for stay ungrouped.
 pub fn Draft.then(take self, gap: Gap, digits: Digits, layout: [Gap] = []) -> Draft {
+  claim result.digits == old @digits + digits
+
   var gaps = copy layout.first_items(digits.size)
   gaps.grow_to(digits.size, "")
   if not gaps.is_empty() { gaps[0] = gap + gaps[0] }

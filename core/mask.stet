@@ -17,6 +17,16 @@ pub type Mask {
   // How many ways there are to fill the first n positions, for each n. They outgrow an Int at 19.
   counts: List<Nat>,
 }
+  claim @layout.size == @sets.size and @counts.size == @sets.size + 1
+  claim every size in 0..=@sets.size { @counts[size].value() == combinations(@sets[..size]) }
+
+spec fn combinations(sets: [DigitSet]) -> Int {
+  last = sets.last() else return 1
+  combinations(sets[..sets.size - 1]) * last.count(has => has)
+}
+
+// How many runs of `size` digits the mask's numbers can start with.
+pub spec fn Mask.breadth(self, size: Size) -> Int { combinations(@sets.first_items(size)) }
 
 // What's wrong with the way that a pattern is written.
 pub type MaskError = no_digits | unexpected(Char) | bad_class | digit_after_optional | text_at_end
@@ -60,6 +70,8 @@ pub fn Mask.parse(source: Str) -> Mask fails MaskError {
     })
 
     if char == '?' { optional += 1 } else if optional > 0 { fail :digit_after_optional }
+
+    // allow(slow-guard): each gap is checked once, so the work is linear.
     layout.push(replace(edit gap, ""))
   }
 
@@ -85,6 +97,9 @@ fn parse_class(class: [u8]) -> DigitSet fails MaskError {
 }
 
 fn running_counts(sets: [DigitSet]) -> List<Nat> {
+  claim result.size == sets.size + 1
+  claim every size in 0..=sets.size { result[size].value() == combinations(sets[..size]) }
+
   var counts: List<Nat> = [Nat.from_u64(1)]
   for at, set in sets {
     counts.push(counts[at].mul(Nat.from_u64(u64(set.count(has => has)))))
@@ -107,6 +122,10 @@ pub fn Mask.matches(self, digits: [u8]) -> Bool {
 // allows fewer of them, or as many in fewer lengths.
 pub fn Mask.is_narrower(self, other: Mask, size: Size) -> Bool {
   require size <= @layout.size, size <= other.layout.size
+
+  claim result
+    == (@breadth(size) < other.breadth(size)
+      or (@breadth(size) == other.breadth(size) and @optional < other.optional))
 
   order = @counts[size].compare(other.counts[size])
   order < 0 or (order == 0 and @optional < other.optional)

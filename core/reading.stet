@@ -125,7 +125,7 @@ fn Call.grouped(self) -> Draft {
   @start.then(if @start.digits.is_empty() { "" } else { " " }, @digits)
 }
 
-fn Reading.grouped(self, country: Country, take start: Draft) -> Draft? {
+fn Reading.grouped(self, country: Country, start: Draft) -> Draft? {
   rule = try country.likeliest_rule(@subscriber())
   match @form {
     :local => start.then("", @rest, try rule.local_after(@area_code))
