@@ -7,7 +7,7 @@ import unicode
 import ./core/country { Country }
 import ./core/entry { Entry, without_separators }
 import ./core/forms
-import ./core/layout { Draft, Gap, Written, digits_in }
+import ./core/layout { Draft, Gap, Written, digits_in, locates }
 import ./core/mask
 import ./core/number as numbers
 import ./core/plan as plans
@@ -77,9 +77,27 @@ fn Plans.country_of(self, number: Number) -> read Country? {
 pub fn Plans.format(self, number: Number, reader: Location) -> Text {
   claim digits_in(result) == @dialed(number, reader, @form(number, reader)) + number.extension.bytes
 
+  // A number that matches no pattern has its digits side by side.
+  claim if @is_unmatched(number) { result.contains(number.digits) }
+
   (_, draft) = @shortest_form(number, reader)
   label: Gap = @country_at(reader.region)?.extension_label else plans.default_extension_label
-  draft.then(label, number.extension).write().text
+  whole = draft.then(label, number.extension)
+  written = whole.write()
+
+  spec end = whole.digits.size - number.extension.size
+  prove if @is_unmatched(number) { written.text.contains(number.digits) } by {
+    prove whole.digits.bytes[end - number.digits.size..end] == number.digits.bytes
+    layout.stay_together(whole, written, end - number.digits.size, end)
+  }
+
+  written.text
+}
+
+spec fn Plans.is_unmatched(self, number: Number) -> Bool {
+  every country in @countries {
+    country.code != number.country_code or country.rule_for(number.digits) is none
+  }
 }
 
 // The digits that each form must have: the subscriber's own, after nothing but the form's prefixes.
@@ -118,6 +136,10 @@ pub fn Plans.form(self, number: Number, reader: Location) -> Form {
 
 fn Plans.shortest_form(self, number: Number, reader: Location) -> (Form, Draft) {
   claim result.1.digits.bytes == @dialed(number, reader, result.0)
+  claim if @is_unmatched(number) {
+    result.0 != :local
+      and result.1.is_ungrouped(result.1.digits.size - number.digits.size, result.1.digits.size)
+  }
 
   if @country_at(reader.region) is some(home) and home.code == number.country_code {
     if forms.local(number, home, reader.area_code) is some(draft) { return (:local, draft) }
@@ -146,6 +168,15 @@ pub data Partial {
 // `cursor` is a byte offset in `typed`, and by default its end.
 pub fn Plans.format_partial(self, typed: Str, reader: Location, cursor: Size? = none) -> Partial {
   require (cursor else 0) <= typed.size, "the cursor is past the end of the text"
+
+  spec digits = Entry(typed).digits
+  claim digits_in(result.text) == digits.bytes
+  claim locates(result.positions, digits, result.text)
+
+  // The cursor comes after exactly the digits that it was after.
+  spec count = Entry(typed.first_bytes(cursor else typed.size)).digits.size
+  claim result.cursor <= result.text.size
+  claim every i, at in result.positions { (at < result.cursor) == (i < count) }
 
   entry = Entry(typed)
   shown = entry.regrouped(@route(entry, reader).grouped().layout)

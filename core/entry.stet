@@ -1,7 +1,7 @@
 // Finds the digits in what a person has typed.
 
 import unicode
-import ./layout { Digits, Gap, Layout, Written, spread }
+import ./layout { Digits, Gap, Layout, Written, digits_in, end_of, is_spaced, locates, spread }
 import ./mask { is_separator }
 
 // A text, cut at its digits. There's a gap before each digit, and one more at the end.
@@ -62,6 +62,11 @@ pub fn Entry.regrouped(self, layout: [Gap]) -> Entry {
 }
 
 pub fn Entry.write(self) -> Written {
+  claim digits_in(result.text) == @digits.bytes
+  claim locates(result.positions, @digits, result.text)
+  claim is_spaced(result.positions, @gaps)
+  claim result.text.size == end_of(result.positions, @digits.size) + @gaps[@digits.size].size
+
   var written = spread(@digits, @gaps[..@digits.size])
   written.text.add(@gaps[@digits.size])
   written

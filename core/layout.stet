@@ -14,14 +14,34 @@ pub data Written { text: Text, positions: List<Size> }
 
 pub spec fn digits_in(text: [u8]) -> [u8] { text.filter(byte => byte.is_digit()) }
 
+// Whether there's a position for each digit, in order, and the text has that digit there.
+pub spec fn locates(positions: [Size], digits: [u8], text: [u8]) -> Bool {
+  positions.size == digits.size
+    and (every i, at in positions { at < text.size and text[at] == digits[i] })
+    and every i in 0..digits.size {
+      every j in 0..i { positions[j] < positions[i] }
+    }
+}
+
+// Whether each digit is as far from the one before as its gap is long.
+pub spec fn is_spaced(positions: [Size], layout: [Gap]) -> Bool {
+  positions.size <= layout.size
+    and every i, at in positions { at == end_of(positions, i) + layout[i].size }
+}
+
+// Where the text of the first `count` digits ends.
+pub spec fn end_of(positions: [Size], count: Int) -> Int {
+  if 0 < count <= positions.size { positions[count - 1] + 1 } else { 0 }
+}
+
 // Writes each digit after its gap.
 pub fn spread(digits: Digits, layout: [Gap]) -> Written {
   require layout.size == digits.size
 
   claim digits_in(result.text) == digits.bytes
-  claim result.positions.size == digits.size
-  claim every i, at in result.positions { at < result.text.size and result.text[at] == digits[i] }
-  claim every i in 1..digits.size { result.positions[i - 1] < result.positions[i] }
+  claim locates(result.positions, digits, result.text)
+  claim is_spaced(result.positions, layout)
+  claim result.text.size == end_of(result.positions, digits.size)
 
   var text = "", positions = List<Size>()
   for i, digit in digits.bytes {
@@ -43,6 +63,8 @@ pub fn Draft.new() -> Draft { Draft {} }
 // there are, and those that it has no room for stay ungrouped.
 pub fn Draft.then(take self, gap: Gap, digits: Digits, layout: [Gap] = []) -> Draft {
   claim result.digits == old @digits + digits
+  claim every i in 0..old @layout.size { result.layout[i] == (old @layout)[i] }
+  claim if layout.is_empty() { result.is_ungrouped(old @digits.size, result.digits.size) }
 
   var gaps = copy layout.first_items(digits.size)
   gaps.grow_to(digits.size, "")
@@ -51,3 +73,20 @@ pub fn Draft.then(take self, gap: Gap, digits: Digits, layout: [Gap] = []) -> Dr
 }
 
 pub fn Draft.write(self) -> Written { spread(@digits, @layout) }
+
+pub spec fn Draft.is_ungrouped(self, start: Int, end: Int) -> Bool {
+  0 <= start <= end <= @layout.size and every i in start + 1..end { @layout[i].size == 0 }
+}
+
+// Digits with no gaps between them are side by side in the text.
+pub proof fn stay_together(draft: Draft, written: Written, start: Int, end: Int) {
+  require start < end and draft.is_ungrouped(start, end)
+  require locates(written.positions, draft.digits, written.text)
+  require is_spaced(written.positions, draft.layout)
+
+  claim written.positions[end - 1] == written.positions[start] + end - 1 - start
+  claim appears_at(written.text, draft.digits.bytes[start..end], written.positions[start])
+  decreases end - start
+
+  if start + 1 < end { stay_together(draft, written, start, end - 1) }
+}
