@@ -3,6 +3,9 @@
 
 pub module
 
+// Numbers come from strangers, so every index and conversion has to be proved safe.
+must only panic explicitly
+
 import unicode
 import ./core/country { Country }
 import ./core/entry { Entry, without_separators }

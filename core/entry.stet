@@ -10,8 +10,10 @@ pub type Entry { pub readonly digits: Digits, pub readonly gaps: Layout }
 
 // Digits of any script become ASCII, and so does a full-width plus.
 pub fn Entry.new(text: Str) -> Entry {
+  claim result.digits.bytes == text.char_list().filter_map(ascii_digit)
+
   var digits = "", gaps: Layout = [], gap = ""
-  for char in text.chars {
+  for char in text.char_list() {
     if ascii_digit(char) is some(digit) {
       digits.push(digit)
 
@@ -22,8 +24,8 @@ pub fn Entry.new(text: Str) -> Entry {
     }
   }
 
-  gaps.push(gap)
-  Entry { digits, gaps }
+  gaps.push(gap)          // allow(slow-guard): as above.
+  Entry { digits, gaps }  // allow(slow-guard): the digits are checked once.
 }
 
 fn ascii_digit(char: Char) -> u8? { '0' + u8(try unicode.digit_value(char)) }
@@ -52,6 +54,8 @@ pub fn Entry.is_bracketed(self, start: Size, size: Size) -> Bool {
 // Returns this entry with a new layout for its dialed digits. No separator is left at the end,
 // where it would come back each time that it was deleted.
 pub fn Entry.regrouped(self, layout: [Gap]) -> Entry {
+  require layout.size <= @digits.size
+
   var gaps = copy layout
   gaps.extend(@gaps[layout.size..])
   if @first_mark() is none {
@@ -75,10 +79,12 @@ pub fn Entry.write(self) -> Written {
 // Returns where a cursor belongs once this entry is written, with its digits at `positions`. The
 // cursor stays after the digits that it had `passed`, and after what's left of the text that
 // followed them.
-pub fn Entry.offset_after(self, passed: Entry, positions: [Size]) -> Size {
+pub fn Entry.offset_after(self, passed: Entry, positions: [Size]) -> Int {
+  require positions.size == @digits.size
+
   count = passed.digits.size
+  gap = @gaps.get(count) else panic("the start of a text has more digits than the whole")
   start = if count == 0 { 0 } else { positions[count - 1] + 1 }
-  gap = @gaps[count]
   if count == 0 and passed.has_plus() and gap == "+" { return gap.size }
   start + gap.common_prefix(passed.gaps[count]).size
 }

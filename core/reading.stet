@@ -28,8 +28,23 @@ pub data Reading {
   rest: Digits,
 }
 
+// Whether it accounts for `size` digits, however it's read.
+pub spec fn Route.has_size(self, size: Int) -> Bool {
+  match self {
+    :known(call) => call.start.digits.size + call.digits.size == size
+      and every reading in call.readings { reading.size() == call.digits.size }
+    :unknown_code(draft) | :unknown_home(draft) => draft.digits.size == size
+  }
+}
+
+spec fn Reading.size(self) -> Int {
+  if @form == :local { @rest.size } else { @prefix.size + @rest.size }
+}
+
 pub fn Route.new(entry: Entry, countries: [Country], home: read Country?, area_code: Str) -> Route {
   from countries, home
+
+  claim result.has_size(entry.dialed().size)
 
   if entry.has_plus() { return route_abroad(entry, countries, "") }
   digits = entry.dialed()
@@ -43,6 +58,9 @@ pub fn Route.new(entry: Entry, countries: [Country], home: read Country?, area_c
 
 fn route_abroad(entry: Entry, countries: [Country], exit_prefix: Digits) -> Route {
   from countries
+  proved require exit_prefix.size <= entry.dialed().size
+
+  claim result.has_size(entry.dialed().size)
 
   dialed = entry.dialed()
   foreign = dialed[exit_prefix.size..]
@@ -109,6 +127,10 @@ pub fn Call.subscriber(self) -> Digits? {
 
 // Groups digits that may be unfinished.
 pub fn Route.grouped(self) -> Draft {
+  claim every size: Size {
+    if @has_size(size) { result.digits.size == size }
+  }
+
   match self {
     :known(call) => call.grouped()
     :unknown_code(draft) | :unknown_home(draft) => draft
@@ -126,6 +148,8 @@ fn Call.grouped(self) -> Draft {
 }
 
 fn Reading.grouped(self, country: Country, start: Draft) -> Draft? {
+  claim if result is some(draft) { draft.digits.size == start.digits.size + @size() }
+
   rule = try country.likeliest_rule(@subscriber())
   match @form {
     :local => start.then("", @rest, try rule.local_after(@area_code))
