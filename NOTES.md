@@ -1,5 +1,10 @@
 # Notes
 
+## Open questions about the spec
+- Is the area code part of "the subscriber's own number"? A local form has to leave it out, so it does, but only for a reader in that area.
+- What's "most specific"? Here it's the pattern that matches the fewest numbers, and not the one with the longest fixed start. So `x55` beats `8xx`.
+- What if someone types a domestic prefix after a country code that doesn't need it? Dropping it would lose a typed digit, so the field shows it in brackets, as in "+44 (0)20 7". `parse` then drops it.
+
 ## Rules that must always hold
 1. No digit of my number is ever lost, added or moved, and my extension never runs into it.
 2. The most specific pattern that matches my number is the one that groups it.
@@ -7,3 +12,19 @@
 4. Someone abroad sees my domestic prefix only if my country's plan requires it.
 5. A reader gets a short form only where it reaches me: the national one inside my plan, and the local one inside my area.
 6. While I type, every digit that I typed is where the package says it is, so my cursor stays between the same digits.
+
+## Other rules
+- A local form that would start like the domestic or the exit prefix gives way to the national form. A national form that would start like the exit prefix gives way to the international one.
+- A number that matches no pattern gets the domestic prefix in its national form, and has no local form.
+- A region that no plan lists gets the "+" form. Regions are compared without regard to case.
+- The extension's label comes from the reader's plan. If that label is only separators, such as "-", `parse` can't tell the extension from the number.
+- Plans are refused if they share a region, or if one's country code starts with another's.
+- A plan that keeps its prefix abroad must show it in every national form.
+- No form rewrites digits, so a plan can't insert any in the middle of a number, as Argentina's mobile "15" would need.
+- Typed digits of any script become 0 to 9.
+- While typing, a pattern that matches the digits as they are beats one that needs more. Digits with no prefix are taken as local for as long as they could be.
+- While typing, no separator follows the last digit, so a bracket closes only when the next digit comes.
+- From the first letter or sign, such as "ext" or "#", typed text is left as it is. Letters aren't turned into keypad digits.
+- `parse` refuses a country code that has no plan, and a number with no country code that matches no pattern.
+- After a country code, `parse` drops a domestic prefix only if the plan keeps it abroad, if it's in brackets of its own, or if the rest matches a pattern and no pattern starts like the prefix.
+- `parse` reads an extension after "x", "ext", "extension", ";ext=", "#", "," or any plan's label.
