@@ -69,4 +69,4 @@ For all plans, numbers and locations:
 - `format_partial` keeps every typed digit, in order, and adds none. Each is at its reported position, and the cursor comes after exactly the digits that it was after.
 - No index or conversion can fail. That the cursor lies within the text is checked on every call.
 
-These are only tested: reading a pattern's text and matching digits against it, finding the plan for a region or a country code, breaking ties, using a short form whenever one will do, where separators and extension labels go, how an unfinished number is grouped, and all of `parse`. tests/model.tests compares `format` with a plain model on generated plans.
+These are only tested: reading a pattern's text and matching digits against it, finding the plan for a region or a country code, breaking ties, using a short form whenever one will do, placing the chosen pattern's separators and the extension's label, how an unfinished number is grouped, and all of `parse`. tests/model.tests compares `format` with a plain model on generated plans.

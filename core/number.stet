@@ -33,6 +33,16 @@ NumberError is Shown {
 
 // Takes the digits exactly as they're given, so leave out the domestic prefix.
 pub fn Number.new(country_code: Str, digits: Str, extension: Str = "") -> Number fails NumberError {
+  claim succeeds
+    == (not country_code.is_empty()
+      and not digits.is_empty()
+      and every byte in country_code.bytes + digits.bytes + extension.bytes { byte.is_digit() })
+  claim if succeeds {
+    result.country_code == country_code
+      and result.digits == digits
+      and result.extension == extension
+  }
+
   if country_code.is_empty() { fail :no_country_code }
   if digits.is_empty() { fail :no_digits }
 
