@@ -105,7 +105,7 @@ pub fn Country.rule_for(self, digits: Str) -> read Rule? {
     }
   }
 
-  @most_specific(digits.size, rule => rule.mask.matches(digits))
+  @most_specific(digits, :whole)
 }
 
 // Returns the rule for a number that may be unfinished: the one that matches it as it is, or else
@@ -113,14 +113,38 @@ pub fn Country.rule_for(self, digits: Str) -> read Rule? {
 pub fn Country.likeliest_rule(self, digits: Str) -> read Rule? {
   from self
 
-  @rule_for(digits) else @most_specific(digits.size, rule => rule.mask.can_start_with(digits))
+  @rule_for(digits) else @most_specific(digits, :start)
 }
 
-// Returns the most specific of the rules that `fits` numbers of this size. The first wins a tie.
-fn Country.most_specific(self, size: Size, fits: pure fn(Rule) -> Bool) -> read Rule? {
+// How much of a number some digits are.
+type Extent = whole | start
+
+fn Rule.fits(self, digits: Str, extent: Extent) -> Bool {
+  match extent {
+    :whole => @mask.matches(digits)
+    :start => @mask.can_start_with(digits)
+  }
+}
+
+// Returns the most specific of the rules that fit. The first wins a tie.
+fn Country.most_specific(self, digits: Str, extent: Extent) -> read Rule? {
+  from self
+
+  size = digits.size
   var best: Size? = none
   for at, rule in @rules {
-    if not fits(rule) { continue }
+    // The leader is the narrowest fit so far.
+    invariant if best is some(leader) {
+      leader < at and @rules[leader].fits(digits, extent) and every i in 0..at {
+        if @rules[i].fits(digits, extent) {
+          @rules[leader].mask.breadth(size) <= @rules[i].mask.breadth(size)
+        }
+      }
+    } else {
+      every i in 0..at { not @rules[i].fits(digits, extent) }
+    }
+
+    if not rule.fits(digits, extent) { continue }
     if best is some(leader) and not rule.mask.is_narrower(@rules[leader].mask, size) { continue }
     best = at
   }
