@@ -31,6 +31,18 @@ test "a number with no pattern, or no plan, is ungrouped" {
   expect shown("81", "312345678", at("GB")) == "00 81 312345678"
 }
 
+test "a plan applies only to its exact country code" {
+  code = each("4", "441", "144")
+  expect shown(code, "2079460958", anywhere) == "+{code} 2079460958"
+  expect shown(code, "2079460958", london) == "00 {code} 2079460958"
+  expect shown("9991", "1234", anywhere) == "+9991 1234"
+}
+
+test "a plan applies only to its exact regions, in either case" {
+  expect shown("44", "2079460958", at(each("GB", "gb", "gB"))) == "020 7946 0958"
+  expect shown("44", "2079460958", at(each("G", "B", "GBR", " GB"))) == "+44 20 7946 0958"
+}
+
 test "a reader gets the shortest form that reaches the number" {
   number = Number("44", "2079460958")
   (reader, form, text) = each(

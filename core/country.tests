@@ -4,11 +4,20 @@ fn plan_with(patterns: [Pattern]) -> Plan {
 
 fn rule(pattern: Pattern) -> Rule { Country.new(plan_with([pattern])).rules[0] }
 
+fn country_with(sources: [Text]) -> Country {
+  Country.new(plan_with(sources.map(source => Pattern { digits: source })))
+}
+
 // Returns the pattern that wins.
 fn winner(sources: [Text], digits: Str) -> Text? {
-  country = Country.new(plan_with(sources.map(source => Pattern { digits: source })))
-  chosen = try country.rule_for(digits)
-  sources[try country.rules.find(chosen)]
+  country = country_with(sources)
+  sources[try country.rules.find(try country.rule_for(digits))]
+}
+
+// The same, for a number that may be unfinished.
+fn likeliest(sources: [Text], digits: Str) -> Text? {
+  country = country_with(sources)
+  sources[try country.rules.find(try country.likeliest_rule(digits))]
 }
 
 test "the most specific match wins, wherever it's listed" {
@@ -24,6 +33,15 @@ test "the most specific match wins, wherever it's listed" {
 
 expect winner(["1x", "x1"], "11") == "1x" and winner(["x1", "1x"], "11") == "x1"
 expect winner([], "11") is none
+
+test "a whole match beats a more specific pattern that needs more digits" {
+  var sources: List<Text> = ["xxx", "2xxx", "201x"]
+  sources.swap(each(0..3), each(0..3))
+  expect likeliest(sources, "201") == "xxx"
+  expect likeliest(sources, each("20", "2015")) == "201x"
+  expect likeliest(sources, "21") == "2xxx"
+  expect likeliest(sources, "3015") is none
+}
 
 test "the national form is the prefix and the digits, unless it's given" {
   expect rule(Pattern { digits: "2 x" }).national == ["", "", " "]

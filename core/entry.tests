@@ -11,5 +11,10 @@ test "the number ends where the text says something else" {
   expect Entry(each("", "+", "++12", "*12#", "call 12")).dialed() == ""
 }
 
-expect Entry("44 (0)20").is_bracketed(2, 1)
-expect not Entry("44 (020)").is_bracketed(2, 1) and not Entry("44 (").is_bracketed(2, 1)
+test "digits are bracketed only if a bracket opens just before them and closes just after" {
+  expect Entry(each("44 (0)20", "44( 0 ) 20", "44 (0)")).is_bracketed(2, 1)
+  expect Entry("36 (06) 1").is_bracketed(2, 2)
+
+  unpaired = each("44 (020)", "44 (", "44 (0", "44 0)20", "(44 0)20", "44 )0(20", "44 0 20")
+  expect not Entry(unpaired).is_bracketed(2, 1)
+}

@@ -14,9 +14,17 @@ test "every form of a number reads as the same one" {
   expect world().parse(text, london) == Number("44", "2079460958")
 }
 
+test "any separator may stand between digits" {
+  separator = each(" \t\u{a0}-–‑−./·~()（）\u{200e}".char_list())
+  text = "+44{separator}207946{separator}0958"
+  expect world().parse(text) == Number("44", "2079460958")
+  expect world().format_partial(text, london).text == "+44 20 7946 0958"
+}
+
 test "a subscriber's digit isn't taken for a prefix" {
   expect world().parse(each("8 843 212-34-56", "843 212-34-56"), at("RU")).digits == "8432123456"
   expect world().parse("+7 843 212-34-567").digits == "84321234567"
+  expect world().parse("(+7 8) 43 212-34-56").digits == "8432123456"
   expect world().parse("+7 (8) 843 212-34-56").digits == "8432123456"
   expect world().parse("+39 (0)6 1234 5678").digits == "0612345678"
 }
@@ -31,7 +39,7 @@ test "a number that matches no pattern needs its country code" {
 }
 
 test "an extension follows a label" {
-  label = each("x", " Ext. ", ", ext. ", ";ext=", " #", " Poste ")
+  label = each("x", " Ext. ", ", ext. ", ";ext=", " #", " Poste ", " Extension ", ",")
   expect world().parse("555-0123{label}007", montana) == Number("1", "4065550123", "007")
 }
 
