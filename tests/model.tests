@@ -17,6 +17,8 @@ table Key | digit: Str {
   two     | "2"
 }
 
+fn spelled(keys: [Key]) -> Text { keys.map(key => key.digit).join("") }
+
 table Prefix | digits: Str {
   absent     | ""
   zero       | "0"
@@ -24,10 +26,42 @@ table Prefix | digits: Str {
   long       | "012"
 }
 
+table Label | written: Str {
+  usual     | " ext. "
+  letter    | "x"
+  sign      | "#"
+  cyrillic  | " Доб. "
+  dashed    | "-(p)-"
+}
+
 type Few = Int where 0 <= it <= 2
 
 data Shape { area: Place, rest: [Place; 2], optional: Few, hides_prefix: Bool, has_local: Bool }
-data Sample { shapes: List<Shape>, exit: Prefix, domestic: Prefix, keeps_prefix: Bool }
+
+// The plan for the code 9 and the region ZZ.
+data Sample {
+  shapes: List<Shape>,
+  exit: Prefix,
+  domestic: Prefix,
+  keeps_prefix: Bool,
+  label: Label,
+  neighbor: Neighbor,
+}
+
+// The plan for the code 81 and the region YY. Its pattern shows if it's used for another's number.
+data Neighbor { exit: Prefix, keeps_prefix: Bool, label: Label, is_listed_first: Bool }
+
+fn Neighbor.plan(self) -> Plan {
+  Plan {
+    country_code: "81",
+    regions: ["Z", "YY"],
+    exit_prefix: @exit.digits,
+    domestic_prefix: "5",
+    keeps_prefix_abroad: @keeps_prefix,
+    extension_label: @label.written,
+    patterns: [Pattern { digits: "x/?????" }],
+  }
+}
 
 // Each pattern has its own number of dashes, so the output shows which one won.
 fn dashes(index: Size) -> Text { "-".repeat(index + 1) }
@@ -43,16 +77,17 @@ fn Sample.plans(self) -> Plans {
     })
   }
 
-  Plans([
-    Plan {
-      country_code: "9",
-      regions: ["ZZ"],
-      exit_prefix: @exit.digits,
-      domestic_prefix: @domestic.digits,
-      keeps_prefix_abroad: @keeps_prefix,
-      patterns,
-    },
-  ])
+  own = Plan {
+    country_code: "9",
+    regions: ["ZZ"],
+    exit_prefix: @exit.digits,
+    domestic_prefix: @domestic.digits,
+    keeps_prefix_abroad: @keeps_prefix,
+    extension_label: @label.written,
+    patterns,
+  }
+
+  Plans(if @neighbor.is_listed_first { [@neighbor.plan(), own] } else { [own, @neighbor.plan()] })
 }
 
 fn Sample.national_prefix(self, shape: Shape) -> Text {
@@ -104,17 +139,58 @@ test "formatting agrees with the model" (sample: Sample, keys: [Key; 6], area: K
   plans = sample.plans()
   home = Location { region: "ZZ", area_code: area.digit }
   for size in 1..=6 {
-    digits = keys[..size].map(key => key.digit).join("")
+    digits = spelled(keys[..size])
     number = Number("9", digits)
     expect plans.format(number, Location {}) == "+{sample.abroad(digits)}"
     expect plans.format(number, home) == sample.at_home(digits, area.digit)
   }
 }
 
+test "each reader gets their own exit prefix and label" (
+  sample: Sample,
+  keys: [Key; 6],
+  area: Key,
+) {
+  plans = sample.plans()
+  home = Location { region: "ZZ", area_code: area.digit }
+  away = Location { region: "YY", area_code: area.digit }
+  Neighbor { exit, label, .. } = sample.neighbor
+  start = if exit == :absent { "+" } else { "{exit.digits} " }
+  for size in 1..=6 {
+    digits = spelled(keys[..size])
+    number = Number("9", digits, extension: "07")
+    expect plans.format(number, home)
+      == "{sample.at_home(digits, area.digit)}{sample.label.written}07"
+    expect plans.format(number, Location {}) == "+{sample.abroad(digits)} ext. 07"
+    expect plans.format(number, away) == "{start}{sample.abroad(digits)}{label.written}07"
+    expect plans.format(number, Location { ..away, prefers_plus: true })
+      == "+{sample.abroad(digits)}{label.written}07"
+
+    // These codes have no plan, though each starts like one that does.
+    for code in ["8", "91", "811"] {
+      expect plans.format(Number(code, digits), away) == "{start}{code} {digits}"
+      expect plans.form(Number(code, digits), home) == :international
+    }
+  }
+}
+
+test "a field keeps each form's extension apart" (sample: Sample, keys: [Key; 6], area: Key) {
+  plans = sample.plans()
+  for size in 1..=6 {
+    number = Number("9", spelled(keys[..size]), extension: "01")
+    for (region, label) in [("ZZ", sample.label), ("YY", sample.neighbor.label)] {
+      reader = Location { region, area_code: area.digit }
+      alone = plans.format_partial(plans.format(Number("9", number.digits), reader), reader)
+      whole = plans.format_partial(plans.format(number, reader), reader)
+      expect whole.text == "{alone.text}{label.written}01"
+    }
+  }
+}
+
 test "a matching number's international form reads back" (sample: Sample, keys: [Key; 5]) {
   plans = sample.plans()
   for size in 3..=5 {
-    number = Number("9", keys[..size].map(key => key.digit).join(""), extension: "7")
+    number = Number("9", spelled(keys[..size]), extension: "7")
     if sample.winner(number.digits) is none { continue }
     text = plans.format(number, Location {})
     expect plans.parse(text) == number
