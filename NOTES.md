@@ -4,6 +4,7 @@
 - Is the area code part of "the subscriber's own number"? A local form has to leave it out, so it does, but only for a reader in that area.
 - What's "most specific"? Here it's the pattern that matches the fewest numbers, and not the one with the longest fixed start. So `x55` beats `8xx`.
 - What if someone types a domestic prefix after a country code that doesn't need it? Dropping it would lose a typed digit, so the field shows it in brackets, as in "+44 (0)20 7". `parse` then drops it.
+- May an extension's label be only separators, as in the German "030 123-45"? Such a plan is refused, since that text is also the number 3012345, and rule 1 would be broken. Allowing it would need an exception to that rule.
 
 ## Rules that must always hold
 1. No digit of my number is ever lost, added or moved, and my extension never runs into it.
@@ -17,7 +18,7 @@
 - A local form that would start like the domestic or the exit prefix gives way to the national form. A national form that would start like the exit prefix gives way to the international one.
 - A number that matches no pattern gets the domestic prefix in its national form, and has no local form.
 - A region that no plan lists gets the "+" form. Regions are compared without regard to case.
-- The extension's label comes from the reader's plan. If that label is only separators, such as "-", `parse` can't tell the extension from the number.
+- The extension's label comes from the reader's plan. A plan is refused if its label has a digit, or is only separators.
 - Plans are refused if they share a region, or if one's country code starts with another's.
 - A plan that keeps its prefix abroad must show it in every national form.
 - No form rewrites digits, so a plan can't insert any in the middle of a number, as Argentina's mobile "15" would need.

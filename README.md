@@ -48,7 +48,7 @@ demo/main.stet is a longer program, which reads its plans from JSON. Those are s
 A `Location` has a `region`, an `area_code` without the domestic prefix, and `prefers_plus`, which shows "+" in place of the exit prefix. Each may be left out.
 
 ## Plans
-There's one `Plan` for each country code, and it can be read from JSON. Besides the fields above, it has `keeps_prefix_abroad`, for a domestic prefix that foreign callers dial too, and `extension_label`, which is " ext. " by default.
+There's one `Plan` for each country code, and it can be read from JSON. Besides the fields above, it has `keeps_prefix_abroad`, for a domestic prefix that foreign callers dial too, and `extension_label`, which is " ext. " by default and needs a letter or a sign such as "#".
 
 | A pattern's field | Example | Meaning |
 |-|-|-|

@@ -217,7 +217,7 @@ fn Plans.extension_in(self, entry: Entry) -> Digits? {
 
   // "x12/34" is two extensions, and not 1234.
   is_one_run = entry.gaps[at + 1..entry.digits.size].all(gap => gap.is_blank())
-  is_last = without_separators(entry.gaps[entry.digits.size]).is_empty()
+  is_last = not mask.is_mark(entry.gaps[entry.digits.size])
   if is_one_run and is_last { entry.digits[at..] } else { none }
 }
 

@@ -96,6 +96,18 @@ test "an extension has the reader's label" {
   expect world().format(number, montana) == "555-0123 ext. 007"
 }
 
+test "a label that would let an extension run into the number is refused" {
+  // "+49 30 123-45" would be the number 3012345.
+  plan = Plan {
+    country_code: "49",
+    regions: ["DE"],
+    extension_label: each("-", " ", " / ", "~", "\u{200b}"),
+    patterns: [Pattern { digits: "30 xxx??" }],
+  }
+
+  expect Plans([plan]) fails PlanError { problem: :bad_extension_label, .. }
+}
+
 test "a number is made of digits" {
   expect Number("", "1") fails :no_country_code
   expect Number("1", "") fails :no_digits

@@ -2,7 +2,7 @@
 
 import unicode
 import ./layout { Digits, Gap, Layout }
-import ./mask { Mask }
+import ./mask { Mask, is_mark }
 import ./plan { Pattern, Plan, PlanProblem }
 
 pub data Country {
@@ -24,7 +24,10 @@ pub fn Country.new(plan: Plan) -> Country fails PlanProblem {
   if code.is_empty() { fail :bad_country_code }
   if plan.regions.has("") { fail :empty_region }
   label = plan.extension_label
-  if label.is_empty() or label.char_list().any(unicode.is_digit) { fail :bad_extension_label }
+  if label.char_list().any(unicode.is_digit) { fail :bad_extension_label }
+
+  // After a label such as "-", an extension would be taken for the number's last digits.
+  if not is_mark(label) { fail :bad_extension_label }
 
   Country {
     code,

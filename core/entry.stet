@@ -2,7 +2,7 @@
 
 import unicode
 import ./layout { Digits, Gap, Layout, Written, digits_in, end_of, is_spaced, locates, spread }
-import ./mask { is_separator }
+import ./mask { is_mark, is_separator }
 
 // A text, cut at its digits. There's a gap before each digit, and one more at the end.
 pub type Entry { pub readonly digits: Digits, pub readonly gaps: Layout }
@@ -37,7 +37,7 @@ pub fn Entry.has_plus(self) -> Bool { without_separators(@gaps[0]) == "+" }
 // part of the number, and must never be joined to it.
 pub fn Entry.first_mark(self) -> Size? {
   for at, gap in @gaps {
-    if not without_separators(gap).is_empty() and not (at == 0 and @has_plus()) { return at }
+    if is_mark(gap) and not (at == 0 and @has_plus()) { return at }
   }
 
   none

@@ -50,6 +50,9 @@ pub fn is_separator(char: Char) -> Bool {
     or unicode.category(char) is :dash_punctuation | :format
 }
 
+// Whether a text between digits means something, as " ext. " or "#" does.
+pub fn is_mark(text: Str) -> Bool { text.char_list().any(char => not is_separator(char)) }
+
 pub fn Mask.parse(source: Str) -> Mask fails MaskError {
   var sets = List<DigitSet>(), layout: Layout = [], optional = 0, gap = "", rest = source
   while rest.next_char() is some(char) {

@@ -15,7 +15,8 @@ pub data Plan {
   domestic_prefix: Text = "",
   // Whether callers from abroad have to dial the domestic prefix too.
   keeps_prefix_abroad: Bool = false,
-  // What stands between a number and its extension, for a reader who is here.
+  // What stands between a number and its extension, for a reader who is here. It needs more than
+  // separators, so "-" won't do.
   extension_label: Text = default_extension_label,
   patterns: List<Pattern> = [],
 }
@@ -58,7 +59,7 @@ PlanError is Shown {
       :empty_region => "a region's name can't be empty"
       :repeated_region(region) => "the region \"{region}\" already has a plan"
       :bad_prefix(prefix) => "the prefix \"{prefix}\" must be digits alone"
-      :bad_extension_label => "its extension label can't be empty or have a digit"
+      :bad_extension_label => "its extension label needs a letter or a sign such as #, and no digit"
       :bad_pattern(source, error) => "can't read \"{source}\": {error}"
       :national_mismatch(source) =>
         "\"{source}\" must fit its pattern's digits, with or without the domestic prefix"
