@@ -5,6 +5,7 @@
 - What's "most specific"? Here it's the pattern that matches the fewest numbers, and not the one with the longest fixed start. So `x55` beats `8xx`.
 - What if someone types a domestic prefix after a country code that doesn't need it? Dropping it would lose a typed digit, so the field shows it in brackets, as in "+44 (0)20 7". `parse` then drops it.
 - May an extension's label be only separators, as in the German "030 123-45"? Such a plan is refused, since that text is also the number 3012345, and rule 1 would be broken. Allowing it would need an exception to that rule.
+- If a plan lets the same digits dial two numbers, as with a local 112 and a national 112 that needs no prefix, which one do they reach? A plan can't say, so neither number is shown that way, even if that takes an international form at home.
 
 ## Rules that must always hold
 1. No digit of my number is ever lost, added or moved, and my extension never runs into it.
@@ -16,6 +17,7 @@
 
 ## Other rules
 - A local form that would start like the domestic or the exit prefix gives way to the national form. A national form that would start like the exit prefix gives way to the international one.
+- A short form also gives way to the next longer one if the reader could dial another number by the same digits. Only numbers that match a pattern count, and each is taken to be dialable after the domestic prefix.
 - A number that matches no pattern gets the domestic prefix in its national form, and has no local form.
 - A region that no plan lists gets the "+" form. Regions are compared without regard to case.
 - The extension's label comes from the reader's plan. A plan is refused if its label has a digit, or is only separators.

@@ -145,8 +145,10 @@ fn Plans.shortest_form(self, number: Number, reader: Location) -> (Form, Draft) 
   }
 
   if @country_at(reader.region) is some(home) and home.code == number.country_code {
-    if forms.local(number, home, reader.area_code) is some(draft) { return (:local, draft) }
-    if forms.national(number, home) is some(draft) { return (:national, draft) }
+    rule = home.rule_for(number.digits)
+    area_code = reader.area_code
+    if forms.local(number, home, rule, area_code) is some(draft) { return (:local, draft) }
+    if forms.national(number, home, rule, area_code) is some(draft) { return (:national, draft) }
   }
 
   (:international, forms.international(number, @country_of(number), @exit_prefix_for(reader)))

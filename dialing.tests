@@ -89,6 +89,37 @@ test "a short form isn't used if it would be taken for a prefix" {
   expect plans.format(Number("9", "2195"), Location { region: "ZZ", area_code: "2" }) == "2 195"
 }
 
+test "a short form isn't used if it could reach another number" {
+  plans = Plans([
+    Plan {
+      country_code: "9",
+      regions: ["ZZ"],
+      domestic_prefix: "8",
+      patterns: [
+        Pattern { digits: "2 xxx", local: "xxx" },
+        Pattern { digits: "1xx", national: "xxx" },
+        Pattern { digits: "8x4xx", national: "xxxxx" },
+      ],
+    },
+  ])
+
+  (digits, area_code, text) = each(
+    // In area 2, both of these would be 112.
+    ("2112", "2", "82 112"),
+    ("112", "2", "+9 112"),
+    ("112", "3", "112"),
+    // Both of these would be 82456.
+    ("2456", "3", "+9 2 456"),
+    ("82456", "3", "+9 82456"),
+    ("2456", "2", "456"),
+    // A number with no pattern gives way to one that has a pattern.
+    ("5456", "3", "+9 5456"),
+    ("85456", "3", "85456"),
+  )
+
+  expect plans.format(Number("9", digits), Location { region: "ZZ", area_code }) == text
+}
+
 test "an extension has the reader's label" {
   number = Number("1", "4065550123", extension: "007")
   expect world().format(number, anywhere) == "+1 406-555-0123 ext. 007"

@@ -1,6 +1,6 @@
 // The three ways to dial a number.
 
-import ./country { Country }
+import ./country { Country, Rule }
 import ./layout { Digits, Draft, Gap }
 import ./number { Number }
 
@@ -8,9 +8,8 @@ import ./number { Number }
 pub type Form = local | national | international
 
 // Returns none if the number can't be reached that way from this area.
-pub fn local(number: Number, home: Country, area_code: Str) -> Draft? {
-  rule = try home.rule_for(number.digits)
-  gaps = try rule.local_after(area_code)
+pub fn local(number: Number, home: Country, rule: read Rule?, area_code: Str) -> Draft? {
+  gaps = try rule?.local_after(area_code)
   digits = try number.digits.strip_prefix(area_code)
 
   // The exchange would take the first digits for a prefix, and call someone else.
@@ -18,16 +17,33 @@ pub fn local(number: Number, home: Country, area_code: Str) -> Draft? {
     return none
   }
 
+  if reaches_another(digits, number, home, area_code) { return none }
   Draft().then("", digits, gaps)
 }
 
-// Returns none if dialing it would start a call abroad.
-pub fn national(number: Number, home: Country) -> Draft? {
-  rule = home.rule_for(number.digits)
+// Returns none if dialing it would start a call abroad, or could reach someone else.
+pub fn national(number: Number, home: Country, rule: read Rule?, area_code: Str) -> Draft? {
   prefix: Digits = if rule?.shows_prefix() else true { home.domestic_prefix } else { "" }
   digits = prefix + number.digits
   if has_prefix(digits, home.exit_prefix) { return none }
+  if reaches_another(digits, number, home, area_code) { return none }
   Draft().then("", digits, rule?.national else [])
+}
+
+// Whether digits that are dialed in this area could connect to a number other than the intended
+// one: as a national number with or without the prefix, or as a local one.
+fn reaches_another(dialed: Str, intended: Number, home: Country, area_code: Str) -> Bool {
+  if dialed != intended.digits and home.rule_for(dialed) is some(rule) and not rule.shows_prefix() {
+    return true
+  }
+
+  if has_prefix(dialed, home.domestic_prefix) {
+    rest = dialed[home.domestic_prefix.size..]
+    return rest != intended.digits and home.rule_for(rest) is not none
+  }
+
+  neighbor = area_code + dialed
+  neighbor != intended.digits and home.rule_for(neighbor)?.local_after(area_code) is not none
 }
 
 // A plan leaves a prefix empty if it has none.

@@ -26,6 +26,10 @@ table Prefix | digits: Str {
   long       | "012"
 }
 
+fn Prefix.leaving(self) -> Text {
+  if self == :absent { "+" } else { "{@digits} " }
+}
+
 table Label | written: Str {
   usual     | " ext. "
   letter    | "x"
@@ -119,11 +123,25 @@ fn starts(digits: Str, prefix: Prefix) -> Bool {
   prefix != :absent and digits.starts_with(prefix.digits)
 }
 
+// Whether some other number that has a pattern can be dialed this way.
+fn Sample.is_taken(self, dialed: Str, digits: Str, area_code: Str) -> Bool {
+  if dialed != digits
+      and @winner(dialed) is some(index)
+      and @national_prefix(@shapes[index]) == "" {
+    return true
+  }
+
+  is_prefixed = starts(dialed, @domestic)
+  other: Text = if is_prefixed { dialed[@domestic.digits.size..] } else { area_code + dialed }
+  other != digits and @winner(other) is some(index) and (is_prefixed or @shapes[index].has_local)
+}
+
 fn Sample.at_home(self, digits: Str, area_code: Str) -> Text {
   var prefix: Text = @domestic.digits, national = "{prefix}{digits}"
   if @winner(digits) is some(index) {
     (area, rest) = (digits[..1], digits[1..])
-    is_mistaken = starts(rest, @domestic) or starts(rest, @exit)
+    is_mistaken =
+      starts(rest, @domestic) or starts(rest, @exit) or @is_taken(rest, digits, area_code)
     if @shapes[index].has_local and area == area_code and not is_mistaken {
       return "{rest[..1]}.{rest[1..]}"
     }
@@ -132,7 +150,8 @@ fn Sample.at_home(self, digits: Str, area_code: Str) -> Text {
     national = "({prefix}{area}){dashes(index)}{rest}"
   }
 
-  if starts(prefix + digits, @exit) { "{@exit.digits} {@abroad(digits)}" } else { national }
+  is_unsafe = starts(prefix + digits, @exit) or @is_taken(prefix + digits, digits, area_code)
+  if is_unsafe { @exit.leaving() + @abroad(digits) } else { national }
 }
 
 test "formatting agrees with the model" (sample: Sample, keys: [Key; 6], area: Key) {
@@ -155,7 +174,7 @@ test "each reader gets their own exit prefix and label" (
   home = Location { region: "ZZ", area_code: area.digit }
   away = Location { region: "YY", area_code: area.digit }
   Neighbor { exit, label, .. } = sample.neighbor
-  start = if exit == :absent { "+" } else { "{exit.digits} " }
+  start = exit.leaving()
   for size in 1..=6 {
     digits = spelled(keys[..size])
     number = Number("9", digits, extension: "07")
@@ -195,6 +214,40 @@ test "a matching number's international form reads back" (sample: Sample, keys: 
     text = plans.format(number, Location {})
     expect plans.parse(text) == number
     expect plans.format_partial(text, Location {}).text == text
+  }
+}
+
+// The numbers likeliest to be mistaken for one another: the last few keys, alone or after an area
+// code or a prefix.
+fn Sample.lookalikes(self, keys: [Key], area: Key) -> Set<Text> {
+  var found = Set<Text>()
+  for start in ["", area.digit, @domestic.digits, @exit.digits] {
+    for at in 0..keys.size { found.add(start + spelled(keys[at..])) }
+  }
+
+  found
+}
+
+test "a reader never dials two numbers the same way" (sample: Sample, keys: [Key; 5], area: Key) {
+  plans = sample.plans()
+  home = Location { region: "ZZ", area_code: area.digit }
+  var owners = Map<List<u8>, Text>()
+  for digits in sample.lookalikes(keys, area) {
+    expect owners.put(digits_of(plans.format(Number("9", digits), home)), digits) is none
+  }
+}
+
+test "a matching number reads back where it's shown" (sample: Sample, keys: [Key; 5], area: Key) {
+  plans = sample.plans()
+  for digits in sample.lookalikes(keys, area) {
+    if sample.winner(digits) is none { continue }
+    number = Number("9", digits, extension: "01")
+    for region in ["ZZ", "YY"] {
+      reader = Location { region, area_code: area.digit }
+      text = plans.format(number, reader)
+      expect plans.parse(text, reader) == number
+      expect plans.format_partial(text, reader).text == text
+    }
   }
 }
 
