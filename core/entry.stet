@@ -1,7 +1,9 @@
 // Finds the digits in what a person has typed.
 
 import unicode
-import ./layout { Digits, Gap, Layout, Written, digits_in, end_of, is_spaced, locates, spread }
+import ./layout {
+  Digits, Gap, Layout, Written, digits_in, end_of, has_brackets, is_spaced, locates, spread,
+}
 import ./mask { is_mark, is_separator }
 
 // A text, cut at its digits. There's a gap before each digit, and one more at the end.
@@ -48,7 +50,7 @@ pub fn Entry.dialed(self) -> Digits { @digits[..@first_mark() else @digits.size]
 
 // Whether the `size` digits at `start` have brackets of their own, as the 0 in "+44 (0)20" does.
 pub fn Entry.is_bracketed(self, start: Size, size: Size) -> Bool {
-  @gaps.get(start + size) is some(after) and @gaps[start].has('(') and after.has(')')
+  has_brackets(@gaps, start, size)
 }
 
 // Returns this entry with a new layout for its dialed digits. No separator is left at the end,

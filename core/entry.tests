@@ -14,6 +14,7 @@ test "the number ends where the text says something else" {
 test "digits are bracketed only if a bracket opens just before them and closes just after" {
   expect Entry(each("44 (0)20", "44( 0 ) 20", "44 (0)")).is_bracketed(2, 1)
   expect Entry("36 (06) 1").is_bracketed(2, 2)
+  expect not Entry(each("9 (0)-12-(p)-01", "9 (0) (12) 3")).is_bracketed(1, 3)
 
   unpaired = each("44 (020)", "44 (", "44 (0", "44 0)20", "(44 0)20", "44 )0(20", "44 0 20")
   expect not Entry(unpaired).is_bracketed(2, 1)

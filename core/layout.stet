@@ -9,6 +9,14 @@ pub type Gap = Text where it.bytes.all(byte => not byte.is_digit())
 // The gap before each digit of a number.
 pub type Layout = List<Gap>
 
+// Whether a layout puts the `size` digits at `start` in brackets of their own.
+pub fn has_brackets(layout: [Gap], start: Size, size: Size) -> Bool {
+  if start + size >= layout.size or not layout[start].has('(') { return false }
+
+  // It's the next closing bracket that pairs with this one.
+  layout[start + 1..].find_where(gap => gap.has(')')) is some(last) and last + 1 == size
+}
+
 // A text, and the byte offset of each of its digits.
 pub data Written { text: Text, positions: List<Size> }
 

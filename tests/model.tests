@@ -40,7 +40,18 @@ table Label | written: Str {
 
 type Few = Int where 0 <= it <= 2
 
-data Shape { area: Place, rest: [Place; 2], optional: Few, hides_prefix: Bool, has_local: Bool }
+data Shape {
+  area: Place,
+  rest: [Place; 2],
+  optional: Few,
+  hides_prefix: Bool,
+  has_local: Bool,
+  brackets_area: Bool,
+}
+
+fn Shape.first_group(self, area: Str) -> Text {
+  if @brackets_area { "({area})" } else { area }
+}
 
 // The plan for the code 9 and the region ZZ.
 data Sample {
@@ -75,7 +86,7 @@ fn Sample.plans(self) -> Plans {
   for index, shape in @shapes {
     rest = shape.rest.map(place => place.source).join("") + "?".repeat(shape.optional)
     patterns.push(Pattern {
-      digits: "{shape.area.source}{dashes(index)}{rest}",
+      digits: "{shape.first_group(shape.area.source)}{dashes(index)}{rest}",
       national: "({@national_prefix(shape)}x){dashes(index)}{rest}",
       local: if shape.has_local { "x.x" + "?".repeat(shape.optional) } else { none },
     })
@@ -116,7 +127,7 @@ fn Sample.winner(self, digits: Str) -> Size? {
 fn Sample.abroad(self, digits: Str) -> Text {
   prefix = if @keeps_prefix { @domestic.digits } else { "" }
   index = @winner(digits) else return "9 {prefix}{digits}"
-  "9 {prefix}{digits[..1]}{dashes(index)}{digits[1..]}"
+  "9 {prefix}{@shapes[index].first_group(digits[..1])}{dashes(index)}{digits[1..]}"
 }
 
 fn starts(digits: Str, prefix: Prefix) -> Bool {

@@ -1,5 +1,5 @@
-import dialing { Location, Number }
-import ../samples { at, london, montana, world }
+import dialing { Location, Number, Pattern, Plan, Plans }
+import ../samples { anywhere, at, london, montana, world }
 
 test "every form of a number reads as the same one" {
   text = each(
@@ -27,6 +27,16 @@ test "a subscriber's digit isn't taken for a prefix" {
   expect world().parse("(+7 8) 43 212-34-56").digits == "8432123456"
   expect world().parse("+7 (8) 843 212-34-56").digits == "8432123456"
   expect world().parse("+39 (0)6 1234 5678").digits == "0612345678"
+}
+
+test "a pattern's own brackets don't make a digit a prefix" {
+  patterns: List<Pattern> = [Pattern { digits: "(x) xxx?" }]
+  plans = Plans([Plan { country_code: "9", regions: [], domestic_prefix: "8", patterns }])
+  expect plans.format(Number("9", "8123"), anywhere) == "+9 (8) 123"
+  expect plans.parse("+9 (8) 123").digits == "8123"
+  expect plans.parse("+9 (8) 1234").digits == "81234"
+  expect plans.parse("+9 (8) 12345").digits == "12345"
+  expect plans.format_partial("+9 (8) 12", anywhere).text == "+9 (8) 12"
 }
 
 expect world().parse(each("+999 061–234", "+999 1234")).digits == "1234"
