@@ -212,7 +212,7 @@ fn Plans.extension_in(self, entry: Entry) -> Digits? {
   label = without_separators(entry.gaps[at])
   is_label = common_extension_labels.has(label.lower_ascii())
     or @countries.any(
-      each => unicode.equals_no_case(without_separators(each.extension_label), label)
+      each => unicode.equals_no_case(without_separators(Entry(each.extension_label).gaps[0]), label)
     )
 
   if not is_label or at == 0 or at == entry.digits.size { return none }

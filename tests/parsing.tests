@@ -53,6 +53,11 @@ test "an extension follows a label" {
   expect world().parse("555-0123{label}007", montana) == Number("1", "4065550123", "007")
 }
 
+test "a plan's label is read back even if it has a full-width plus" {
+  plans = Plans([Plan { country_code: "9", regions: ["ZZ"], extension_label: " ＋" }])
+  expect plans.parse("+9 123 ＋45") == Number("9", "123", "45")
+}
+
 test "other text is refused, so that no digit is dropped or joined to the number" {
   text = each(
     "1-800-FLOWERS",
