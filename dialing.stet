@@ -38,8 +38,16 @@ pub data Location {
 
 // Numbering plans that have been checked. Make one and keep it.
 pub type Plans { countries: List<Country> }
+  claim every j, later in @countries {
+    every i in 0..j { @countries[i].is_apart_from(later) }
+  }
 
 pub fn Plans.new(supplied: [Plan]) -> Plans fails PlanError {
+  claim if succeeds {
+    result.countries.size == supplied.size
+      and every i, plan in supplied { result.countries[i].follows(plan) }
+  }
+
   var checked = Plans { countries: [] }
   for plan in supplied {
     checked.add(plan) catch problem { fail PlanError { country_code: plan.country_code, problem } }
@@ -49,6 +57,12 @@ pub fn Plans.new(supplied: [Plan]) -> Plans fails PlanError {
 }
 
 fn Plans.add(edit self, plan: Plan) fails PlanProblem {
+  claim if succeeds {
+    @countries.last() is some(added)
+      and added.follows(plan)
+      and @countries == old @countries + [added]
+  }
+
   country = Country.new(plan)
   for other in @countries {
     // Nothing marks the end of a country code when it's dialed.
@@ -67,11 +81,21 @@ fn Plans.add(edit self, plan: Plan) fails PlanProblem {
 fn Plans.country_at(self, region: Str) -> read Country? {
   from self
 
+  claim if result is some(found) { @countries.has(found) and found.lists(region) }
+  claim every country in @countries {
+    if country.lists(region) { result == country }
+  }
+
   @countries.first_where(country => country.has_region(region))
 }
 
 fn Plans.country_of(self, number: Number) -> read Country? {
   from self
+
+  claim if result is some(found) { @countries.has(found) and found.code == number.country_code }
+  claim every country in @countries {
+    if country.code == number.country_code { result == country }
+  }
 
   @countries.first_where(country => country.code == number.country_code)
 }

@@ -19,7 +19,31 @@ pub data Country {
 pub data Rule { mask: Mask, national: Layout, local: Layout? }
   where local is not some(gaps) or gaps.size < mask.layout.size
 
+// Whether it has the plan's own fields, and as many rules as the plan has patterns.
+pub spec fn Country.follows(self, plan: Plan) -> Bool {
+  @code == plan.country_code
+    and @regions == plan.regions
+    and @exit_prefix == plan.exit_prefix
+    and @domestic_prefix == plan.domestic_prefix
+    and @keeps_prefix_abroad == plan.keeps_prefix_abroad
+    and @extension_label == plan.extension_label
+    and @rules.size == plan.patterns.size
+}
+
+pub spec fn Country.lists(self, region: [u8]) -> Bool {
+  any own in @regions { own.equals_no_case_ascii(region) }
+}
+
+// Whether no dialed code and no region could mean both countries.
+pub spec fn Country.is_apart_from(self, other: Country) -> Bool {
+  not @code.starts_with(other.code)
+    and not other.code.starts_with(@code)
+    and every region in other.regions { not @lists(region) }
+}
+
 pub fn Country.new(plan: Plan) -> Country fails PlanProblem {
+  claim if succeeds { result.follows(plan) }
+
   code = Digits.of(plan.country_code) else fail :bad_country_code
   if code.is_empty() { fail :bad_country_code }
   if plan.regions.has("") { fail :empty_region }
@@ -91,6 +115,8 @@ pub fn Rule.local_after(self, area_code: Str) -> [Gap]? {
 }
 
 pub fn Country.has_region(self, region: Str) -> Bool {
+  claim result == @lists(region)
+
   @regions.any(own => own.equals_no_case_ascii(region))
 }
 
