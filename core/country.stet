@@ -124,14 +124,18 @@ pub fn Country.has_region(self, region: Str) -> Bool {
 pub fn Country.rule_for(self, digits: Str) -> read Rule? {
   from self
 
-  claim (result is none) == every rule in @rules { not rule.mask.matches(digits) }
-  claim if result is some(best) { @rules.has(best) and best.mask.matches(digits) }
+  claim (result is none) == every rule in @rules { not rule.mask.includes(digits) }
+  claim if result is some(best) { @rules.has(best) and best.mask.includes(digits) }
   claim if result is some(best) {
     every rule in @rules {
-      if rule.mask.matches(digits) {
+      if rule.mask.includes(digits) {
         best.mask.breadth(digits.size) <= rule.mask.breadth(digits.size)
       }
     }
+  }
+
+  claim if result is some(best) {
+    any at, rule in @rules { rule == best and @leads(at, @rules.size, digits, :whole) }
   }
 
   @most_specific(digits, :whole)
@@ -141,6 +145,9 @@ pub fn Country.rule_for(self, digits: Str) -> read Rule? {
 // the most specific so far of those that it could come to match.
 pub fn Country.likeliest_rule(self, digits: Str) -> read Rule? {
   from self
+
+  claim if @rule_for(digits) is some(whole) { result == whole }
+  claim (result is none) == every rule in @rules { not rule.mask.allows_at(0, digits) }
 
   @rule_for(digits) else @most_specific(digits, :start)
 }
@@ -155,6 +162,22 @@ fn Rule.fits(self, digits: Str, extent: Extent) -> Bool {
   }
 }
 
+// Whether, of the first `count` rules that fit, the leader outranks those before it, and none after
+// it outranks the leader.
+spec fn Country.leads(self, leader: Int, count: Int, digits: Str, extent: Extent) -> Bool {
+  0 <= leader < count <= @rules.size
+    and @rules[leader].fits(digits, extent)
+    and every i in 0..count {
+      if @rules[i].fits(digits, extent) {
+        if i < leader {
+          @rules[leader].mask.outranks(@rules[i].mask, digits.size)
+        } else {
+          not @rules[i].mask.outranks(@rules[leader].mask, digits.size)
+        }
+      }
+    }
+}
+
 // Returns the most specific of the rules that fit. The first wins a tie.
 fn Country.most_specific(self, digits: Str, extent: Extent) -> read Rule? {
   from self
@@ -164,11 +187,7 @@ fn Country.most_specific(self, digits: Str, extent: Extent) -> read Rule? {
   for at, rule in @rules {
     // The leader is the narrowest fit so far.
     invariant if best is some(leader) {
-      leader < at and @rules[leader].fits(digits, extent) and every i in 0..at {
-        if @rules[i].fits(digits, extent) {
-          @rules[leader].mask.breadth(size) <= @rules[i].mask.breadth(size)
-        }
-      }
+      @leads(leader, at, digits, extent)
     } else {
       every i in 0..at { not @rules[i].fits(digits, extent) }
     }

@@ -4,6 +4,8 @@ import big { Nat }
 import unicode
 import ./layout { Layout }
 
+part proofs/breadth
+
 // Which of the digits 0 to 9 may stand at one position.
 type DigitSet = [Bool; 10]
 
@@ -27,6 +29,17 @@ spec fn combinations(sets: [DigitSet]) -> Int {
 
 // How many runs of `size` digits the mask's numbers can start with.
 pub spec fn Mask.breadth(self, size: Size) -> Int { combinations(@sets.first_items(size)) }
+
+// Whether each of these is a digit that may stand where it does, if the first is at `start`.
+pub spec fn Mask.allows_at(self, start: Int, digits: [u8]) -> Bool {
+  0 <= start <= @sets.size - digits.size
+    and every i, digit in digits { '0' <= digit <= '9' and @sets[start + i][digit - '0'] }
+}
+
+// Whether this is one of the mask's numbers: it leaves out optional positions and no others.
+pub spec fn Mask.includes(self, number: [u8]) -> Bool {
+  @allows_at(0, number) and @sets.size - number.size <= @optional
+}
 
 // What's wrong with the way that a pattern is written.
 pub type MaskError = no_digits | unexpected(Char) | bad_class | digit_after_optional | text_at_end
@@ -113,22 +126,29 @@ fn running_counts(sets: [DigitSet]) -> List<Nat> {
 
 // Whether these digits match, or would if more were typed.
 pub fn Mask.can_start_with(self, digits: [u8]) -> Bool {
+  claim result == @allows_at(0, digits)
+
   digits.size <= @sets.size
     and every at, digit in digits { digit.is_digit() and @sets[at][digit - '0'] }
 }
 
 pub fn Mask.matches(self, digits: [u8]) -> Bool {
+  claim result == @includes(digits)
+
   digits.size >= @sets.size - @optional and @can_start_with(digits)
 }
 
 // Whether this mask is more specific than the other, for numbers of `size` digits. It is if it
 // allows fewer of them, or as many in fewer lengths.
+pub spec fn Mask.outranks(self, other: Mask, size: Size) -> Bool {
+  @breadth(size) < other.breadth(size)
+    or (@breadth(size) == other.breadth(size) and @optional < other.optional)
+}
+
 pub fn Mask.is_narrower(self, other: Mask, size: Size) -> Bool {
   require size <= @layout.size, size <= other.layout.size
 
-  claim result
-    == (@breadth(size) < other.breadth(size)
-      or (@breadth(size) == other.breadth(size) and @optional < other.optional))
+  claim result == @outranks(other, size)
 
   order = @counts[size].compare(other.counts[size])
   order < 0 or (order == 0 and @optional < other.optional)
