@@ -10,7 +10,7 @@ import unicode
 import ./core/country { Country }
 import ./core/entry { Entry, without_separators }
 import ./core/forms
-import ./core/layout { Draft, Gap, Written, digits_in, locates }
+import ./core/layout { Draft, Gap, Written, digits_in, laid_out, locates }
 import ./core/mask
 import ./core/number as numbers
 import ./core/plan as plans
@@ -104,6 +104,17 @@ fn Plans.country_of(self, number: Number) -> read Country? {
 pub fn Plans.format(self, number: Number, reader: Location) -> Text {
   claim digits_in(result) == @dialed(number, reader, @form(number, reader)) + number.extension.bytes
 
+  // The number is grouped by its own pattern, and the reader's label sets any extension apart.
+  claim result.bytes
+    == @shown(number, reader, @form(number, reader))
+      + if number.extension.is_empty() {
+        []
+      } else {
+        @label_for(reader).bytes + number.extension.bytes
+      }
+
+  claim mask.is_mark(@label_for(reader))
+
   // A number that matches no pattern has its digits side by side.
   claim if @is_unmatched(number) { result.contains(number.digits) }
 
@@ -111,6 +122,9 @@ pub fn Plans.format(self, number: Number, reader: Location) -> Text {
   label: Gap = @country_at(reader.region)?.extension_label else plans.default_extension_label
   whole = draft.then(label, number.extension)
   written = whole.write()
+
+  prove label == @label_for(reader)
+  prove written.text.bytes == whole.spelling()
 
   spec end = whole.digits.size - number.extension.size
   prove if @is_unmatched(number) { written.text.contains(number.digits) } by {
@@ -150,6 +164,39 @@ spec fn Plans.dialed(self, number: Number, reader: Location, form: Form) -> [u8]
   }
 }
 
+// The text of each form, with the separators of the most specific pattern that matches.
+spec fn Plans.shown(self, number: Number, reader: Location, form: Form) -> [u8] {
+  country = @country_of(number)
+  rule = country?.rule_for(number.digits)
+  match form {
+    :local => laid_out(@dialed(number, reader, form), rule?.local else [])
+    :national => laid_out(@dialed(number, reader, form), rule?.national else [])
+    :international => {
+      exit = @exit_prefix_for(reader).bytes
+      start = if exit.is_empty() { "+".bytes } else { exit + " ".bytes }
+      kept = if country is some(own) and own.keeps_prefix_abroad {
+        own.domestic_prefix.bytes
+      } else {
+        []
+      }
+
+      start
+        + number.country_code.bytes
+        + " ".bytes
+        + kept
+        + laid_out(number.digits, rule?.mask.layout else [])
+    }
+  }
+}
+
+spec fn Plans.label_for(self, reader: Location) -> Gap {
+  if @country_at(reader.region) is some(home) {
+    home.extension_label
+  } else {
+    plans.default_extension_label
+  }
+}
+
 // Returns the form that `format` uses.
 pub fn Plans.form(self, number: Number, reader: Location) -> Form {
   // A short form is only for a reader whom it connects to the number.
@@ -163,6 +210,7 @@ pub fn Plans.form(self, number: Number, reader: Location) -> Form {
 
 fn Plans.shortest_form(self, number: Number, reader: Location) -> (Form, Draft) {
   claim result.1.digits.bytes == @dialed(number, reader, result.0)
+  claim result.1.spelling() == @shown(number, reader, result.0)
   claim if @is_unmatched(number) {
     result.0 != :local
       and result.1.is_ungrouped(result.1.digits.size - number.digits.size, result.1.digits.size)

@@ -2,8 +2,8 @@
 
 import unicode
 import ./layout { Digits, Gap, Layout }
-import ./mask { Mask, is_mark }
-import ./plan { Pattern, Plan, PlanProblem }
+import ./mask { Mask }
+import ./plan { Label, Pattern, Plan, PlanProblem }
 
 pub data Country {
   code: Digits,
@@ -11,7 +11,7 @@ pub data Country {
   exit_prefix: Digits,
   domestic_prefix: Digits,
   keeps_prefix_abroad: Bool,
-  extension_label: Gap,
+  extension_label: Label,
   rules: List<Rule>,
 }
 
@@ -50,16 +50,13 @@ pub fn Country.new(plan: Plan) -> Country fails PlanProblem {
   label = plan.extension_label
   if label.char_list().any(unicode.is_digit) { fail :bad_extension_label }
 
-  // After a label such as "-", an extension would be taken for the number's last digits.
-  if not is_mark(label) { fail :bad_extension_label }
-
   Country {
     code,
     regions: plan.regions,
     exit_prefix: checked_prefix(plan.exit_prefix),
     domestic_prefix: checked_prefix(plan.domestic_prefix),
     keeps_prefix_abroad: plan.keeps_prefix_abroad,
-    extension_label: Gap.of(label) else fail :bad_extension_label,
+    extension_label: Label.of(label) else fail :bad_extension_label,
     rules: plan.patterns.map(pattern => Rule.new(pattern, plan)),
   }
 }

@@ -1,7 +1,7 @@
 // The three ways to dial a number.
 
 import ./country { Country, Rule }
-import ./layout { Digits, Draft, Gap }
+import ./layout { Digits, Draft, Gap, laid_out }
 import ./number { Number }
 
 // How much of a number the reader has to dial.
@@ -61,10 +61,20 @@ pub fn international(number: Number, country: read Country?, exit_prefix: Digits
 
 // Starts a call abroad, as in "+44" or "011 44".
 pub fn leaving(exit_prefix: Digits, country_code: Digits) -> Draft {
+  claim if not country_code.is_empty() {
+    result.spelling()
+      == (if exit_prefix.is_empty() { "+".bytes } else { exit_prefix.bytes + " ".bytes })
+        + country_code.bytes
+  }
+
   Draft().then("", exit_prefix).then(if exit_prefix.is_empty() { "+" } else { " " }, country_code)
 }
 
 // Adds what follows a country code. A prefix joins the number's first group.
 pub fn after_code(take start: Draft, prefix: Digits, digits: Digits, gaps: [Gap]) -> Draft {
+  claim if not digits.is_empty() {
+    result.spelling() == (old start).spelling() + " ".bytes + prefix.bytes + laid_out(digits, gaps)
+  }
+
   start.then(" ", prefix).then(if prefix.is_empty() { " " } else { "" }, digits, gaps)
 }

@@ -22,6 +22,19 @@ pub data Written { text: Text, positions: List<Size> }
 
 pub spec fn digits_in(text: [u8]) -> [u8] { text.filter(byte => byte.is_digit()) }
 
+// Each digit after its gap. Any digits that the layout has no room for are side by side.
+pub spec fn laid_out(digits: [u8], layout: [Gap]) -> [u8] {
+  claim if layout.is_empty() { result == digits }
+
+  last = digits.last() else return []
+  at = digits.size - 1
+  laid_out(digits[..at], layout) + gap_at(layout, at) + [last]
+}
+
+pub spec fn gap_at(layout: [Gap], at: Int) -> [u8] {
+  if 0 <= at < layout.size { layout[at].bytes } else { [] }
+}
+
 // Whether there's a position for each digit, in order, and the text has that digit there.
 pub spec fn locates(positions: [Size], digits: [u8], text: [u8]) -> Bool {
   positions.size == digits.size
@@ -46,6 +59,7 @@ pub spec fn end_of(positions: [Size], count: Int) -> Int {
 pub fn spread(digits: Digits, layout: [Gap]) -> Written {
   require layout.size == digits.size
 
+  claim result.text.bytes == laid_out(digits, layout)
   claim digits_in(result.text) == digits.bytes
   claim locates(result.positions, digits, result.text)
   claim is_spaced(result.positions, layout)
@@ -53,6 +67,9 @@ pub fn spread(digits: Digits, layout: [Gap]) -> Written {
 
   var text = "", positions = List<Size>()
   for i, digit in digits.bytes {
+    invariant text.bytes == laid_out(digits.bytes[..i], layout)
+    invariant digits_in(text) == digits.bytes[..i]
+
     text.add(layout[i])
     positions.push(text.size)
     text.push(digit)
@@ -73,12 +90,19 @@ pub fn Draft.then(take self, gap: Gap, digits: Digits, layout: [Gap] = []) -> Dr
   claim result.digits == old @digits + digits
   claim every i in 0..old @layout.size { result.layout[i] == (old @layout)[i] }
   claim if layout.is_empty() { result.is_ungrouped(old @digits.size, result.digits.size) }
+  claim result.spelling()
+    == (old self).spelling()
+      + if digits.is_empty() { [] } else { gap.bytes + laid_out(digits, layout) }
 
   var gaps = copy layout.first_items(digits.size)
   gaps.grow_to(digits.size, "")
   if not gaps.is_empty() { gaps[0] = gap + gaps[0] }
+  proof laid_out_joined(@digits, @layout, digits, gaps)
+  proof laid_out_after(gap, digits, layout, gaps)
   Draft { digits: @digits + digits, layout: @layout + gaps }
 }
+
+pub spec fn Draft.spelling(self) -> [u8] { laid_out(@digits, @layout) }
 
 pub fn Draft.write(self) -> Written { spread(@digits, @layout) }
 
@@ -97,4 +121,28 @@ pub proof fn stay_together(draft: Draft, written: Written, start: Int, end: Int)
   decreases end - start
 
   if start + 1 < end { stay_together(draft, written, start, end - 1) }
+}
+
+// Only the gaps that have a digit matter, and what's added to the first comes before all the rest.
+pub proof fn laid_out_after(lead: [u8], digits: [u8], layout: [Gap], led: [Gap]) {
+  require digits.size == 0 or gap_at(led, 0) == lead + gap_at(layout, 0)
+  require every i in 1..digits.size { gap_at(led, i) == gap_at(layout, i) }
+
+  claim laid_out(digits, led) == if digits.size == 0 { [] } else { lead + laid_out(digits, layout) }
+
+  if digits.size > 0 { laid_out_after(lead, digits[..digits.size - 1], layout, led) }
+}
+
+pub proof fn laid_out_joined(first: [u8], first_gaps: [Gap], second: [u8], second_gaps: [Gap]) {
+  require first.size == first_gaps.size
+
+  claim laid_out(first + second, first_gaps + second_gaps)
+    == laid_out(first, first_gaps) + laid_out(second, second_gaps)
+
+  if second.size == 0 {
+    laid_out_after([], first, first_gaps, first_gaps + second_gaps)
+  } else {
+    laid_out_joined(first, first_gaps, second[..second.size - 1], second_gaps)
+    prove (first + second)[..first.size + second.size - 1] == first + second[..second.size - 1]
+  }
 }

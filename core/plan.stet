@@ -1,7 +1,8 @@
 // A numbering plan as the caller describes it, and the mistakes that it can have.
 
 import json { Json }
-import ./mask { MaskError }
+import ./layout { Gap }
+import ./mask { MaskError, is_mark }
 
 // How the numbers under one country code are written and dialed.
 pub data Plan {
@@ -23,7 +24,10 @@ pub data Plan {
 
 pub Plan is Json
 
-pub const default_extension_label = " ext. "
+// After separators alone, such as "-", an extension would be taken for the number's last digits.
+pub type Label = Gap where is_mark(it)
+
+pub const default_extension_label: Label = " ext. "
 
 // One kind of number, and how it's grouped.
 pub data Pattern {
