@@ -205,12 +205,43 @@ pub fn Plans.form(self, number: Number, reader: Location) -> Form {
     not reader.area_code.is_empty() and number.digits.starts_with(reader.area_code)
   }
 
+  // The reader's area code is all of the number's, by the pattern that groups it.
+  claim if result == :local {
+    @country_of(number)?.rule_for(number.digits) is some(rule)
+      and rule.local is some(gaps)
+      and reader.area_code.size == rule.mask.layout.size - gaps.size
+  }
+
+  // A short form never starts a call abroad, and a local one never starts a national call.
+  claim if result != :international and @country_at(reader.region) is some(home) {
+    dialed = @dialed(number, reader, result)
+    (home.exit_prefix.is_empty() or not dialed.starts_with(home.exit_prefix))
+      and (result == :national
+        or home.domestic_prefix.is_empty()
+        or not dialed.starts_with(home.domestic_prefix))
+  }
+
   @shortest_form(number, reader).0
+}
+
+// No reader is given the same digits as the short form of two different numbers.
+pub proof fn short_forms_differ(world: Plans, a: Number, b: Number, reader: Location) {
+  require world.form(a, reader) != :international, world.form(b, reader) != :international
+  require a.country_code != b.country_code or a.digits != b.digits
+
+  claim world.dialed(a, reader, world.form(a, reader))
+    != world.dialed(b, reader, world.form(b, reader))
 }
 
 fn Plans.shortest_form(self, number: Number, reader: Location) -> (Form, Draft) {
   claim result.1.digits.bytes == @dialed(number, reader, result.0)
   claim result.1.spelling() == @shown(number, reader, result.0)
+  claim if result.0 != :international {
+    @country_at(reader.region) is some(home)
+      and forms.is_short_for(result.1.digits, number.digits, home, reader.area_code)
+      and forms.reaches_only(result.1.digits, number.digits, home, reader.area_code)
+  }
+
   claim if @is_unmatched(number) {
     result.0 != :local
       and result.1.is_ungrouped(result.1.digits.size - number.digits.size, result.1.digits.size)

@@ -5,15 +5,18 @@ import ./layout { Digits, Gap, Layout }
 import ./mask { Mask }
 import ./plan { Label, Pattern, Plan, PlanProblem }
 
-pub data Country {
-  code: Digits,
-  regions: List<Text>,
-  exit_prefix: Digits,
-  domestic_prefix: Digits,
-  keeps_prefix_abroad: Bool,
-  extension_label: Label,
-  rules: List<Rule>,
+pub type Country {
+  pub readonly code: Digits,
+  pub readonly regions: List<Text>,
+  pub readonly exit_prefix: Digits,
+  pub readonly domestic_prefix: Digits,
+  pub readonly keeps_prefix_abroad: Bool,
+  pub readonly extension_label: Label,
+  pub readonly rules: List<Rule>,
 }
+  claim if @domestic_prefix.is_empty() {
+    every rule in @rules { not rule.shows_prefix() }
+  }
 
 // A pattern that has been checked.
 pub data Rule { mask: Mask, national: Layout, local: Layout? }
@@ -70,6 +73,8 @@ fn checked_mask(source: Str) -> Mask fails PlanProblem {
 }
 
 fn Rule.new(pattern: Pattern, plan: Plan) -> Rule fails PlanProblem {
+  claim if succeeds and plan.domestic_prefix.is_empty() { not result.shows_prefix() }
+
   mask = checked_mask(pattern.digits)
   national = national_layout(pattern, mask, plan)
   Rule { national, local: pattern.local.map(source => local_layout(source, mask)), mask }

@@ -30,9 +30,30 @@ pub fn national(number: Number, home: Country, rule: read Rule?, area_code: Str)
   Draft().then("", digits, rule?.national else [])
 }
 
+// Whether these are a way to dial a number from this area: after the domestic prefix, or if its
+// pattern allows, with no prefix or with no area code.
+pub spec fn is_short_for(dialed: Str, number: Digits, home: Country, area_code: Str) -> Bool {
+  if dialed.bytes == home.domestic_prefix.bytes + number.bytes { return true }
+  rule = home.rule_for(number) else return false
+  (dialed == number and not rule.shows_prefix())
+    or (number.bytes == area_code.bytes + dialed.bytes
+      and rule.local_after(area_code) is not none
+      and not has_prefix(dialed, home.domestic_prefix))
+}
+
+pub spec fn reaches_only(dialed: Str, intended: Digits, home: Country, area_code: Str) -> Bool {
+  every other: Digits {
+    if home.rule_for(other) is not none and is_short_for(dialed, other, home, area_code) {
+      other == intended
+    }
+  }
+}
+
 // Whether digits that are dialed in this area could connect to a number other than the intended
 // one: as a national number with or without the prefix, or as a local one.
 fn reaches_another(dialed: Str, intended: Number, home: Country, area_code: Str) -> Bool {
+  claim result or reaches_only(dialed, intended.digits, home, area_code)
+
   if dialed != intended.digits and home.rule_for(dialed) is some(rule) and not rule.shows_prefix() {
     return true
   }
