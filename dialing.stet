@@ -8,7 +8,7 @@ must only panic explicitly
 
 import unicode
 import ./core/country { Country }
-import ./core/entry { Entry, without_separators }
+import ./core/entry { Entry, keeps_ending, without_separators }
 import ./core/forms
 import ./core/layout { Draft, Gap, Written, digits_in, laid_out, locates }
 import ./core/mask
@@ -281,6 +281,12 @@ pub fn Plans.format_partial(self, typed: Str, reader: Location, cursor: Size? = 
   claim digits_in(result.text) == digits.bytes
   claim locates(result.positions, digits, result.text)
 
+  // From any letter or sign that follows a digit, the text stays as it is. So an extension is never
+  // joined to the number.
+  claim every at, gap in Entry(typed).gaps {
+    if at > 0 and mask.is_mark(gap) { result.text.bytes.ends_with(Entry(typed).spelling_from(at)) }
+  }
+
   // The cursor comes after exactly the digits that it was after.
   spec count = Entry(typed.first_bytes(cursor else typed.size)).digits.size
   claim result.cursor <= result.text.size
@@ -289,6 +295,14 @@ pub fn Plans.format_partial(self, typed: Str, reader: Location, cursor: Size? = 
   entry = Entry(typed)
   shown = entry.regrouped(@route(entry, reader).grouped().layout)
   Written { text, positions } = shown.write()
+  prove every at, gap in entry.gaps {
+    if at > 0 and mask.is_mark(gap) { text.bytes.ends_with(entry.spelling_from(at)) }
+  } by {
+    prove entry.dialed().size <= at
+    prove shown.gaps[at..] == entry.gaps[at..]
+    keeps_ending(entry, shown, at)
+  }
+
   passed = Entry(typed.first_bytes(cursor else typed.size))
   Partial { text, cursor: shown.offset_after(passed, positions), positions }
 }

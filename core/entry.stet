@@ -2,13 +2,20 @@
 
 import unicode
 import ./layout {
-  Digits, Gap, Layout, Written, digits_in, end_of, has_brackets, is_spaced, locates, spread,
+  Digits, Gap, Layout, Written, digits_in, end_of, has_brackets, is_spaced, laid_out,
+  laid_out_joined, locates, spread,
 }
 import ./mask { is_mark, is_separator }
 
 // A text, cut at its digits. There's a gap before each digit, and one more at the end.
 pub type Entry { pub readonly digits: Digits, pub readonly gaps: Layout }
   where gaps.size == digits.size + 1
+
+// The text from one of its gaps to the end.
+pub spec fn Entry.spelling_from(self, at: Int) -> [u8] {
+  if not 0 <= at <= @digits.size { return [] }
+  laid_out(@digits.bytes[at..], @gaps[at..@digits.size]) + @gaps[@digits.size].bytes
+}
 
 // Digits of any script become ASCII, and so does a full-width plus.
 pub fn Entry.new(text: Str) -> Entry {
@@ -38,6 +45,10 @@ pub fn Entry.has_plus(self) -> Bool { without_separators(@gaps[0]) == "+" }
 // Returns the first gap that means something, such as " ext. " or "#". The digits after it aren't
 // part of the number, and must never be joined to it.
 pub fn Entry.first_mark(self) -> Size? {
+  claim every at, gap in @gaps {
+    if at > 0 and is_mark(gap) { result is some(first) and first <= at }
+  }
+
   for at, gap in @gaps {
     if is_mark(gap) and not (at == 0 and @has_plus()) { return at }
   }
@@ -68,6 +79,7 @@ pub fn Entry.regrouped(self, layout: [Gap]) -> Entry {
 }
 
 pub fn Entry.write(self) -> Written {
+  claim result.text.bytes == @spelling_from(0)
   claim digits_in(result.text) == @digits.bytes
   claim locates(result.positions, @digits, result.text)
   claim is_spaced(result.positions, @gaps)
@@ -93,4 +105,17 @@ pub fn Entry.offset_after(self, passed: Entry, positions: [Size]) -> Int {
 
 pub fn without_separators(text: Str) -> Text {
   Text.from_chars(text.char_list().filter(char => not is_separator(char)))
+}
+
+pub proof fn keeps_ending(typed: Entry, shown: Entry, at: Int) {
+  require 0 <= at <= typed.digits.size
+  require shown.digits == typed.digits and shown.gaps[at..] == typed.gaps[at..]
+
+  claim shown.spelling_from(0).ends_with(typed.spelling_from(at))
+
+  digits = shown.digits.bytes
+  laid_out_joined(digits[..at], shown.gaps[..at], digits[at..], shown.gaps[at..digits.size])
+  prove shown.gaps[at..digits.size] == typed.gaps[at..digits.size]
+  prove shown.gaps[..at] + shown.gaps[at..digits.size] == shown.gaps[..digits.size]
+  prove shown.spelling_from(0) == laid_out(digits[..at], shown.gaps[..at]) + typed.spelling_from(at)
 }
