@@ -2,8 +2,8 @@
 
 import unicode
 import ./layout {
-  Digits, Gap, Layout, Written, digits_in, end_of, has_brackets, is_spaced, laid_out,
-  laid_out_joined, locates, spread,
+  Digits, Gap, Layout, Written, digits_in, end_of, has_brackets, is_spaced, laid_out, locates,
+  spread,
 }
 import ./mask { is_mark, is_separator }
 
@@ -20,14 +20,22 @@ pub spec fn Entry.spelling_from(self, at: Int) -> [u8] {
 // Digits of any script become ASCII, and so does a full-width plus.
 pub fn Entry.new(text: Str) -> Entry {
   claim result.digits.bytes == text.char_list().filter_map(ascii_digit)
+  claim result.spelling_from(0) == text.char_list().flat_map(in_ascii)
 
   var digits = "", gaps: Layout = [], gap = ""
-  for char in text.char_list() {
+  for at, char in text.char_list() {
+    invariant gaps.size == digits.size
+    invariant digits.bytes == text.char_list()[..at].filter_map(ascii_digit)
+    invariant laid_out(digits, gaps) + gap.bytes == text.char_list()[..at].flat_map(in_ascii)
+
     if ascii_digit(char) is some(digit) {
+      spec earlier_digits = digits.bytes
+      spec earlier_gaps = gaps
       digits.push(digit)
 
       // allow(slow-guard): each gap is checked once, so the work is linear.
       gaps.push(replace(edit gap, ""))
+      proof layout.laid_out_after([], earlier_digits, earlier_gaps, gaps)
     } else {
       gap.push_char(if char == '＋' { '+' } else { char })
     }
@@ -35,6 +43,16 @@ pub fn Entry.new(text: Str) -> Entry {
 
   gaps.push(gap)          // allow(slow-guard): as above.
   Entry { digits, gaps }  // allow(slow-guard): the digits are checked once.
+}
+
+spec fn in_ascii(char: Char) -> [u8] {
+  if ascii_digit(char) is some(digit) {
+    [digit]
+  } else if char == '＋' {
+    ['+']
+  } else {
+    "{char}".bytes
+  }
 }
 
 fn ascii_digit(char: Char) -> u8? { '0' + u8(try unicode.digit_value(char)) }
@@ -114,7 +132,7 @@ pub proof fn keeps_ending(typed: Entry, shown: Entry, at: Int) {
   claim shown.spelling_from(0).ends_with(typed.spelling_from(at))
 
   digits = shown.digits.bytes
-  laid_out_joined(digits[..at], shown.gaps[..at], digits[at..], shown.gaps[at..digits.size])
+  layout.laid_out_joined(digits[..at], shown.gaps[..at], digits[at..], shown.gaps[at..digits.size])
   prove shown.gaps[at..digits.size] == typed.gaps[at..digits.size]
   prove shown.gaps[..at] + shown.gaps[at..digits.size] == shown.gaps[..digits.size]
   prove shown.spelling_from(0) == laid_out(digits[..at], shown.gaps[..at]) + typed.spelling_from(at)
