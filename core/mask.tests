@@ -48,3 +48,53 @@ test "one mask can cover the end of another" {
   expect Mask.parse(each("xx?", "[2-9]-x?", "(xx) xx?")).covers_end_of(whole)
   expect not Mask.parse(each("xxx", "[3-9]x?", "21 xx?", "0xx xx?")).covers_end_of(whole)
 }
+
+type Digit = Int where 0 <= it <= 9
+type Few = Int where 0 <= it <= 3
+
+// One position of a pattern. A class has a single digit, and then a range between two others.
+type Position = exactly(Digit) | wildcard | class(Digit, Digit, Digit)
+
+fn Position.source(self) -> Text {
+  match self {
+    :exactly(own) => "{own}"
+    :wildcard => "x"
+    :class(single, a, b) => "[{single}{min(a, b)}-{max(a, b)}]"
+  }
+}
+
+fn Position.has(self, digit: Int) -> Bool {
+  match self {
+    :exactly(own) => digit == own
+    :wildcard => true
+    :class(single, a, b) => digit == single or a <= digit <= b or b <= digit <= a
+  }
+}
+
+table Spacing | written: Str {
+  joined      | ""
+  dash        | "-"
+  bracket     | ") "
+}
+
+test "a pattern reads as the digits and gaps that it was written from" (
+  positions: List<(Spacing, Position)>,
+  optional: Few,
+) {
+  source = positions.map(((gap, position)) => gap.written + position.source()).join("")
+    + " ?".repeat(optional)
+
+  if positions.is_empty() {
+    expect Mask.parse(source) fails :no_digits
+    return
+  }
+
+  mask = Mask.parse(source)
+  expect mask.optional == optional
+  expect mask.sets[positions.size..] == List.filled(optional, [true; 10])
+  expect mask.layout[positions.size..].all(gap => gap == " ")
+  for at, (gap, position) in positions {
+    expect mask.layout[at] == gap.written
+    for digit in 0..10 { expect mask.sets[at][digit] == position.has(digit) }
+  }
+}
