@@ -29,5 +29,6 @@
 - While typing, no separator follows the last digit, so a bracket closes only when the next digit comes.
 - From the first letter or sign, such as "ext" or "#", typed text is left as it is. Letters aren't turned into keypad digits.
 - `parse` refuses a country code that has no plan, and a number with no country code that matches no pattern.
+- If digits with no country code could be two numbers, `parse` takes them as starting with the domestic prefix, or else as local. It also accepts a national number whose prefix was left out.
 - After a country code, `parse` drops a domestic prefix only if the plan keeps it abroad, if it's in brackets of its own, or if the rest matches a pattern and no pattern starts like the prefix. Brackets that the number's own pattern puts there don't count.
 - `parse` reads an extension after "x", "ext", "extension", ";ext=", "#", "," or any plan's label.

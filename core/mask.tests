@@ -46,7 +46,7 @@ test "a badly written mask is refused" {
 test "one mask can cover the end of another" {
   whole = Mask.parse("20 [2-9]x?")
   expect Mask.parse(each("xx?", "[2-9]-x?", "(xx) xx?")).covers_end_of(whole)
-  expect not Mask.parse(each("xxx", "[3-9]x?", "21 xx?", "0xx xx?")).covers_end_of(whole)
+  expect not Mask.parse(each("xxx", "[3-9]x?", "[2-8]x?", "21 xx?", "0xx xx?")).covers_end_of(whole)
 }
 
 type Digit = Int where 0 <= it <= 9

@@ -39,10 +39,34 @@ test "a pattern's own brackets don't make a digit a prefix" {
   expect plans.format_partial("+9 (8) 12", anywhere).text == "+9 (8) 12"
 }
 
+test "a bracketed prefix is dropped if only the rest is a whole number" {
+  patterns: List<Pattern> = [Pattern { digits: "(06) xxxx" }, Pattern { digits: "1xx" }]
+  plans = Plans([Plan { country_code: "9", regions: [], domestic_prefix: "06", patterns }])
+  expect plans.parse("+9 (06) 123").digits == "123"
+  expect plans.parse("+9 (0)6 123").digits == "06123"
+}
+
+test "digits that could be two numbers are taken as prefixed, or else as local" {
+  patterns: List<Pattern> = [
+    Pattern { digits: "2 xxx", local: "xxx" },
+    Pattern { digits: "[18]xx??", national: "xxx??" },
+  ]
+
+  plans = Plans([Plan { country_code: "9", regions: ["ZZ"], domestic_prefix: "8", patterns }])
+  home = Location { region: "ZZ", area_code: "2" }
+  expect plans.parse(each("82112", "112"), home).digits == "2112"
+}
+
+test "an area code that isn't digits is ignored" {
+  expect world().parse("406 555 0123", Location { ..montana, area_code: "n/a" }).digits
+    == "4065550123"
+}
+
 expect world().parse(each("+999 061–234", "+999 1234")).digits == "1234"
 
 test "a number that matches no pattern needs its country code" {
   expect world().parse(each("+44 800 1111", "+44 (0)800 1111")) == Number("44", "8001111")
+  expect world().parse("+44 0800 1111") == Number("44", "08001111")
   expect world().parse("0800 1111", london) fails :unrecognized
   expect world()
     .parse("555-0123", Location { ..montana, area_code: each("", "212") }) fails :unrecognized
@@ -52,6 +76,14 @@ test "an extension follows a label" {
   label = each("x", " Ext. ", ", ext. ", ";ext=", " #", " Poste ", " Extension ", ",")
   expect world().parse("555-0123{label}007", montana) == Number("1", "4065550123", "007")
 }
+
+test "the common labels need no plan of their own" {
+  plans = Plans([Plan { country_code: "9", regions: [], extension_label: " int " }])
+  label = each("x", " EXT. ", ", ext ", ";ext=", " extension ", "#", ",")
+  expect plans.parse("+9 123{label}45") == Number("9", "123", "45")
+}
+
+expect world().parse("555-0123 x12 34", montana).extension == "1234"
 
 test "a plan's label is read back even if it has a full-width plus" {
   plans = Plans([Plan { country_code: "9", regions: ["ZZ"], extension_label: " ＋" }])

@@ -24,6 +24,7 @@ test "a number is grouped as it's typed" {
 
 test "a number is local until it's too long" {
   expect shown("5550123", montana) == "555-0123"
+  expect shown("5552123", montana) == "555-2123"
   expect shown("406-55501", montana) == "(406) 555-01"
 }
 
@@ -52,6 +53,15 @@ test "a whole number beats one that's unfinished" {
 
   plans = Plans([Plan { country_code: "9", regions: ["ZZ"], domestic_prefix: "0", patterns }])
   expect plans.format_partial("112", Location { region: "ZZ", area_code: "2" }).text == "112"
+}
+
+test "a number isn't whole if it lacks a prefix that it needs" {
+  patterns: List<Pattern> = [
+    Pattern { digits: "2 xx-xx", local: "xx-xx" },
+    Pattern { digits: "1xx" },
+  ]
+  plans = Plans([Plan { country_code: "9", regions: ["ZZ"], domestic_prefix: "0", patterns }])
+  expect plans.format_partial("112", Location { region: "ZZ", area_code: "2" }).text == "11-2"
 }
 
 test "what follows the number is left as it was typed" {
@@ -92,8 +102,14 @@ test "the cursor can move through separators, and a backspace steps over one" {
   expect moved("(406) |") == "(406|"
 }
 
+test "the cursor isn't left inside a character" {
+  // An em dash and the plan's en dash differ only in their last byte.
+  expect moved(each("+999 061—|23", "+999 061-|23")) == "+999 061|–23"
+}
+
 test "the cursor keeps its side of a plus, and its place in an extension's label" {
   expect moved(each("+|", " +|", "＋ |")) == "+|"
+  expect moved("+|x44") == "+|x44"
   expect moved("|+44") == "|+44"
   expect moved("(+|44") == "+|44"
   expect moved("4065 ex|t. 1") == "(406) 5 ex|t. 1"
