@@ -287,9 +287,10 @@ pub fn Plans.format_partial(self, typed: Str, reader: Location, cursor: Size? = 
     if at > 0 and mask.is_mark(gap) { result.text.bytes.ends_with(Entry(typed).spelling_from(at)) }
   }
 
-  // The cursor comes after exactly the digits that it was after.
+  // The cursor comes after exactly the digits that it was after, and never inside a character.
   spec count = Entry(typed.first_bytes(cursor else typed.size)).digits.size
   claim result.cursor <= result.text.size
+  claim result.text.is_boundary(result.cursor)
   claim every i, at in result.positions { (at < result.cursor) == (i < count) }
 
   entry = Entry(typed)
@@ -304,6 +305,11 @@ pub fn Plans.format_partial(self, typed: Str, reader: Location, cursor: Size? = 
   }
 
   passed = Entry(typed.first_bytes(cursor else typed.size))
+  prove appears_at(
+    text,
+    shown.gaps.get(passed.digits.size) else "",
+    layout.end_of(positions, passed.digits.size),
+  )
   Partial { text, cursor: shown.offset_after(passed, positions), positions }
 }
 

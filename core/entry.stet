@@ -101,6 +101,7 @@ pub fn Entry.write(self) -> Written {
   claim digits_in(result.text) == @digits.bytes
   claim locates(result.positions, @digits, result.text)
   claim is_spaced(result.positions, @gaps)
+  claim layout.has_gaps(result, @gaps)
   claim result.text.size == end_of(result.positions, @digits.size) + @gaps[@digits.size].size
 
   var written = spread(@digits, @gaps[..@digits.size])
@@ -113,6 +114,10 @@ pub fn Entry.write(self) -> Written {
 // followed them.
 pub fn Entry.offset_after(self, passed: Entry, positions: [Size]) -> Int {
   require positions.size == @digits.size
+
+  claim @gaps.get(passed.digits.size) is some(own)
+    and 0 <= result - end_of(positions, passed.digits.size) <= own.size
+    and own.is_boundary(result - end_of(positions, passed.digits.size))
 
   count = passed.digits.size
   gap = @gaps.get(count) else panic("the start of a text has more digits than the whole")

@@ -50,6 +50,11 @@ pub spec fn is_spaced(positions: [Size], layout: [Gap]) -> Bool {
     and every i, at in positions { at == end_of(positions, i) + layout[i].size }
 }
 
+// Whether each gap is in the text, right after the digit before it.
+pub spec fn has_gaps(written: Written, layout: [Gap]) -> Bool {
+  every i, gap in layout { appears_at(written.text, gap, end_of(written.positions, i)) }
+}
+
 // Where the text of the first `count` digits ends.
 pub spec fn end_of(positions: [Size], count: Int) -> Int {
   if 0 < count <= positions.size { positions[count - 1] + 1 } else { 0 }
@@ -63,12 +68,15 @@ pub fn spread(digits: Digits, layout: [Gap]) -> Written {
   claim digits_in(result.text) == digits.bytes
   claim locates(result.positions, digits, result.text)
   claim is_spaced(result.positions, layout)
+  claim has_gaps(result, layout)
   claim result.text.size == end_of(result.positions, digits.size)
 
   var text = "", positions = List<Size>()
   for i, digit in digits.bytes {
     invariant text.bytes == laid_out(digits.bytes[..i], layout)
     invariant digits_in(text) == digits.bytes[..i]
+    invariant positions.size == i and text.size == end_of(positions, i)
+    invariant every j in 0..i { appears_at(text, layout[j], end_of(positions, j)) }
 
     text.add(layout[i])
     positions.push(text.size)
