@@ -113,8 +113,6 @@ pub fn Plans.format(self, number: Number, reader: Location) -> Text {
         @label_for(reader).bytes + number.extension.bytes
       }
 
-  claim mask.is_mark(@label_for(reader))
-
   // A number that matches no pattern has its digits side by side.
   claim if @is_unmatched(number) { result.contains(number.digits) }
 
@@ -123,14 +121,8 @@ pub fn Plans.format(self, number: Number, reader: Location) -> Text {
   whole = draft.then(label, number.extension)
   written = whole.write()
 
-  prove label == @label_for(reader)
   prove written.text.bytes == whole.spelling()
-
-  spec end = whole.digits.size - number.extension.size
-  prove if @is_unmatched(number) { written.text.contains(number.digits) } by {
-    prove whole.digits.bytes[end - number.digits.size..end] == number.digits.bytes
-    layout.stay_together(whole, written, end - number.digits.size, end)
-  }
+  prove if @is_unmatched(number) { written.text.contains(number.digits) }
 
   written.text
 }
@@ -190,6 +182,8 @@ spec fn Plans.shown(self, number: Number, reader: Location, form: Form) -> [u8] 
 }
 
 spec fn Plans.label_for(self, reader: Location) -> Gap {
+  claim mask.is_mark(result)
+
   if @country_at(reader.region) is some(home) {
     home.extension_label
   } else {

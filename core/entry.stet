@@ -25,17 +25,13 @@ pub fn Entry.new(text: Str) -> Entry {
   var digits = "", gaps: Layout = [], gap = ""
   for at, char in text.char_list() {
     invariant gaps.size == digits.size
-    invariant digits.bytes == text.char_list()[..at].filter_map(ascii_digit)
     invariant laid_out(digits, gaps) + gap.bytes == text.char_list()[..at].flat_map(in_ascii)
 
     if ascii_digit(char) is some(digit) {
-      spec earlier_digits = digits.bytes
-      spec earlier_gaps = gaps
       digits.push(digit)
 
       // allow(slow-guard): each gap is checked once, so the work is linear.
       gaps.push(replace(edit gap, ""))
-      proof layout.laid_out_after([], earlier_digits, earlier_gaps, gaps)
     } else {
       gap.push_char(if char == '＋' { '+' } else { char })
     }
@@ -130,6 +126,7 @@ pub fn without_separators(text: Str) -> Text {
   Text.from_chars(text.char_list().filter(char => not is_separator(char)))
 }
 
+// Changing the gaps before `at` leaves the text from there on as it was.
 pub proof fn keeps_ending(typed: Entry, shown: Entry, at: Int) {
   require 0 <= at <= typed.digits.size
   require shown.digits == typed.digits and shown.gaps[at..] == typed.gaps[at..]
@@ -138,7 +135,4 @@ pub proof fn keeps_ending(typed: Entry, shown: Entry, at: Int) {
 
   digits = shown.digits.bytes
   layout.laid_out_joined(digits[..at], shown.gaps[..at], digits[at..], shown.gaps[at..digits.size])
-  prove shown.gaps[at..digits.size] == typed.gaps[at..digits.size]
-  prove shown.gaps[..at] + shown.gaps[at..digits.size] == shown.gaps[..digits.size]
-  prove shown.spelling_from(0) == laid_out(digits[..at], shown.gaps[..at]) + typed.spelling_from(at)
 }

@@ -118,21 +118,8 @@ pub spec fn Draft.is_ungrouped(self, start: Int, end: Int) -> Bool {
   0 <= start <= end <= @layout.size and every i in start + 1..end { @layout[i].size == 0 }
 }
 
-// Digits with no gaps between them are side by side in the text.
-pub proof fn stay_together(draft: Draft, written: Written, start: Int, end: Int) {
-  require start < end and draft.is_ungrouped(start, end)
-  require locates(written.positions, draft.digits, written.text)
-  require is_spaced(written.positions, draft.layout)
-
-  claim written.positions[end - 1] == written.positions[start] + end - 1 - start
-  claim appears_at(written.text, draft.digits.bytes[start..end], written.positions[start])
-  decreases end - start
-
-  if start + 1 < end { stay_together(draft, written, start, end - 1) }
-}
-
 // Only the gaps that have a digit matter, and what's added to the first comes before all the rest.
-pub proof fn laid_out_after(lead: [u8], digits: [u8], layout: [Gap], led: [Gap]) {
+proof fn laid_out_after(lead: [u8], digits: [u8], layout: [Gap], led: [Gap]) {
   require digits.size == 0 or gap_at(led, 0) == lead + gap_at(layout, 0)
   require every i in 1..digits.size { gap_at(led, i) == gap_at(layout, i) }
 
@@ -147,10 +134,7 @@ pub proof fn laid_out_joined(first: [u8], first_gaps: [Gap], second: [u8], secon
   claim laid_out(first + second, first_gaps + second_gaps)
     == laid_out(first, first_gaps) + laid_out(second, second_gaps)
 
-  if second.size == 0 {
-    laid_out_after([], first, first_gaps, first_gaps + second_gaps)
-  } else {
+  if second.size > 0 {
     laid_out_joined(first, first_gaps, second[..second.size - 1], second_gaps)
-    prove (first + second)[..first.size + second.size - 1] == first + second[..second.size - 1]
   }
 }

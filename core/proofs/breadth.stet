@@ -42,10 +42,5 @@ proof fn count_by_position(mask: Mask, size: Int, limit: Int, end: [u8]) {
     longer = [u8('0' + limit - 1)] + end
     count_by_position(mask, size, limit - 1, end)
     count_by_position(mask, size - 1, 10, longer)
-    prove every i in 0..end.size { longer[i + 1] == end[i] }
-    prove mask.allows_at(size - 1, longer)
-      == (mask.allows_at(size, end) and mask.sets[size - 1][limit - 1])
-    prove mask.count_numbers(size - 1, 10, longer)
-      == if mask.allows_at(size - 1, longer) { combinations(mask.sets[..size - 1]) } else { 0 }
   }
 }
