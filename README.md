@@ -62,11 +62,26 @@ The **most specific** pattern is the one that matches the fewest numbers of the 
 
 ## What's proved
 For all plans, numbers and locations:
+- `Plans` keeps each plan's code, regions, prefixes and label as they were supplied. A number gets the one plan with exactly its country code, and a reader the one that lists their region.
 - The digits that `format` writes are exactly its form's prefixes, the subscriber's digits and the extension, in that order. A local form leaves out the reader's own area code and nothing else.
+- An extension comes right after the reader's label, which has no digit and is more than separators.
 - An international form has the domestic prefix exactly when the plan keeps it abroad.
-- A national or local form goes only to a reader under the number's country code, and a local one only if the number starts with the reader's area code.
-- A pattern is chosen for a whole number whenever any matches, and no matching pattern allows fewer numbers of that length. If none matches, `format` writes the subscriber's digits side by side.
-- `format_partial` keeps every typed digit, in order, and adds none. Each is at its reported position, and the cursor comes after exactly the digits that it was after.
-- No index or conversion can fail. That the cursor lies within the text is checked on every call.
+- A pattern matches exactly the numbers that have an allowed length, and an allowed digit in each place. If any match, the one that's chosen matches the fewest numbers of that length, and ties go as described above.
+- `format` writes the separators that the chosen pattern has for that form, each before its digit. If no pattern matches, the subscriber's digits are side by side.
+- A national or local form goes only to a reader under the number's country code, and a local one only if the reader's area code is the whole of the number's.
+- No reader is given the same digits as the short form of two different numbers, leaving extensions aside. A short form never starts with the exit prefix, nor a local one with the domestic prefix.
+- `format_partial` keeps every typed digit, in order, and adds none. Each is at its reported position. The cursor comes after exactly the digits that it was after, and is never inside a character.
+- Once a letter or a sign follows a digit, `format_partial` keeps the rest of the text, so it never joins an extension to the number. Only digits and a full-width plus change there, to ASCII.
+- No index or conversion can fail.
 
-These are only tested: reading a pattern's text and matching digits against it, finding the plan for a region or a country code, breaking ties, using a short form whenever one will do, placing the chosen pattern's separators and the extension's label, how an unfinished number is grouped, and all of `parse`. tests/model.tests compares `format` with a plain model on generated plans.
+That the cursor you pass lies within the text is checked on every call.
+
+### What's only tested
+The proofs stop at these:
+- **Reading a pattern's text.** The proofs start from the digits and separators that were read. Reading them, keeping the patterns in order, checking `national` and `local` against `digits`, and accepting a valid plan are tested.
+- **Which characters** count as separators, and the values of other scripts' digits.
+- **Using a short form whenever one will do,** and choosing between "+" and the exit prefix.
+- **How `format_partial` groups digits,** what it does with text that starts with a letter or a sign, and where among separators it puts the cursor.
+- **All of `parse`.**
+
+tests/model.tests generates pairs of plans, with overlapping patterns and varied prefixes and labels. It compares `format` with a plain model, and checks that each form of a matching number reads back as that number, with its extension. A number that matches no pattern may not read back: `parse` can refuse it, or take it for one that does match.
