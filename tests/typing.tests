@@ -140,3 +140,26 @@ test "any text can be formatted, and doing it again changes no digit's value" (t
   twice = world().format_partial(once.text, london)
   expect once.positions.map(i => once.text[i]) == twice.positions.map(i => twice.text[i])
 }
+
+// Returns what a field holds once all the keys have been typed.
+fn field_after(plans: Plans, keys: Str, reader: Location) -> Text {
+  var field = ""
+  for key in keys.chars { field = plans.format_partial("{field}{key}", reader).text }
+  field
+}
+
+test "a field doesn't make a prefix of a digit in a number that has no pattern" {
+  patterns: List<Pattern> = [Pattern { digits: "[349]xx xxx-xx-xx" }]
+  plans = Plans([Plan { country_code: "7", regions: [], domestic_prefix: "8", patterns }])
+  keys = "+7 843 212 34 56"
+  field = each(plans.format_partial(keys, anywhere).text, field_after(plans, keys, anywhere))
+  expect plans.parse(field) == Number("7", "8432123456")
+}
+
+test "the brackets that a shorter pattern left in a field don't make a digit a prefix" {
+  patterns: List<Pattern> = [Pattern { digits: "(x) xxx" }, Pattern { digits: "xxx xxx" }]
+  plans = Plans([Plan { country_code: "9", regions: [], domestic_prefix: "8", patterns }])
+  field = field_after(plans, "+9812345", anywhere)
+  expect field == "+9 812 345"
+  expect plans.parse(field) == Number("9", "812345")
+}
