@@ -296,3 +296,22 @@ test "typing keeps every digit, and the cursor between the same two" (
       == strokes[..count].sum(stroke => stroke.digit.size)
   }
 }
+
+fn read_number(plans: Plans, text: Str, writer: Location) -> Number? {
+  plans.parse(text, writer) catch _ { none }
+}
+
+test "a field never changes which number follows a country code" (sample: Sample, keys: [Key; 7]) {
+  plans = sample.plans()
+  away = Location { region: "YY" }
+  for start in ["+9", "+9{sample.domestic.digits}", "{sample.neighbor.exit.leaving()}9"] {
+    var typed = copy start, field = plans.format_partial(start, away).text
+    for key in keys {
+      typed.add(key.digit)
+      field = plans.format_partial(field + key.digit, away).text
+      pasted = plans.format_partial(typed, away).text
+      expect read_number(plans, field, away) == read_number(plans, typed, away)
+      expect read_number(plans, pasted, away) == read_number(plans, typed, away)
+    }
+  }
+}
