@@ -3,7 +3,7 @@
 ## Open questions about the spec
 - Is the area code part of "the subscriber's own number"? A local form has to leave it out, so it does, but only for a reader in that area.
 - What's "most specific"? Here it's the pattern that matches the fewest numbers, and not the one with the longest fixed start. So `x55` beats `8xx`.
-- What if someone types a domestic prefix after a country code that doesn't need it? Dropping it would lose a typed digit, so the field shows it in brackets, as in "+44 (0)20 7". `parse` then drops it.
+- What if someone types a domestic prefix after a country code that doesn't need it? Dropping it would lose a typed digit, so the field sets it apart, as in "+44 0 20 7". It doesn't add brackets, as in "+44 (0)20 7", since `parse` takes those as the writer's word that the digit is a prefix, and the field can only guess.
 - May an extension's label be only separators, as in the German "030 123-45"? Such a plan is refused, since that text is also the number 3012345, and rule 1 would be broken. Allowing it would need an exception to that rule.
 - If a plan lets the same digits dial two numbers, as with a local 112 and a national 112 that needs no prefix, which one do they reach? A plan can't say, so neither number is shown that way, even if that takes an international form at home.
 
@@ -26,6 +26,7 @@
 - No form rewrites digits, so a plan can't insert any in the middle of a number, as Argentina's mobile "15" would need.
 - Typed digits of any script become 0 to 9.
 - While typing, a pattern that matches the digits as they are beats one that needs more. Digits with no prefix are taken as local for as long as they could be.
+- After a country code, a field puts no brackets of its own around digits that could be the domestic prefix, even if the pattern has them.
 - While typing, no separator follows the last digit, so a bracket closes only when the next digit comes.
 - From the first letter or sign, such as "ext" or "#", typed text is left as it is. Letters aren't turned into keypad digits.
 - `parse` refuses a country code that has no plan, and a number with no country code that matches no pattern.

@@ -17,6 +17,17 @@ pub fn has_brackets(layout: [Gap], start: Size, size: Size) -> Bool {
   layout[start + 1..].find_where(gap => gap.has(')')) is some(last) and last + 1 == size
 }
 
+// Returns a layout that doesn't put its first `size` digits in brackets of their own.
+pub fn unbracketed(layout: [Gap], size: Size) -> Layout {
+  var gaps = copy layout
+  if has_brackets(layout, 0, size) {
+    gaps[0] = ""
+    gaps[size] = " "
+  }
+
+  gaps
+}
+
 // A text, and the byte offset of each of its digits.
 pub data Written { text: Text, positions: List<Size> }
 

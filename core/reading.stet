@@ -4,7 +4,7 @@
 import ./country { Country }
 import ./entry { Entry }
 import ./forms { Form, after_code, has_prefix, leaving }
-import ./layout { Digits, Draft, has_brackets }
+import ./layout { Digits, Draft, has_brackets, unbracketed }
 
 // Where some dialed digits lead. If no plan applies, all that's known is how to write them.
 pub type Route = known(Call) | unknown_code(Draft) | unknown_home(Draft)
@@ -16,6 +16,8 @@ pub data Call {
   // The digits after those, and the ways to read them.
   digits: Digits,
   readings: List<Reading>,
+  // Whether a country code is followed by brackets that could hold just the domestic prefix.
+  is_bracketed: Bool = false,
 }
 
 // One way to understand the digits after any country code.
@@ -70,7 +72,8 @@ fn route_abroad(entry: Entry, countries: [Country], exit_prefix: Digits) -> Rout
   start = leaving(exit_prefix, country.code)
   digits = foreign[country.code.size..]
   is_bracketed = entry.is_bracketed(start.digits.size, country.domestic_prefix.size)
-  :known(Call { country, start, digits, readings: abroad(country, digits, is_bracketed) })
+  readings = abroad(country, digits, is_bracketed)
+  :known(Call { country, start, digits, readings, is_bracketed })
 }
 
 // Returns the ways to read digits that are dialed inside a country, likeliest first.
@@ -146,13 +149,15 @@ pub fn Route.grouped(self) -> Draft {
 fn Call.grouped(self) -> Draft {
   first = @readings.find_where(reading => reading.is_dialable(@country)) else 0
   for reading in @readings[first..] {
-    if reading.grouped(@country, @start) is some(draft) { return draft }
+    if reading.grouped(@country, @start, @is_bracketed) is some(draft) { return draft }
   }
 
   @start.then(if @start.digits.is_empty() { "" } else { " " }, @digits)
 }
 
-fn Reading.grouped(self, country: Country, start: Draft) -> Draft? {
+// After a country code, brackets tell `parse` to drop a domestic prefix. So they're only written
+// there if they were typed, or else a wrong guess at an unfinished number would lose a digit.
+fn Reading.grouped(self, country: Country, start: Draft, is_bracketed: Bool) -> Draft? {
   claim if result is some(draft) { draft.digits.size == start.digits.size + @size() }
 
   rule = try country.likeliest_rule(@subscriber())
@@ -164,9 +169,15 @@ fn Reading.grouped(self, country: Country, start: Draft) -> Draft? {
     :national if @prefix.is_empty() or rule.shows_prefix() =>
       start.then("", @prefix + @rest, rule.national)
     :national => start.then("", @prefix).then(" ", @rest, rule.national)
-    :international if @prefix.is_empty() or country.keeps_prefix_abroad =>
+    :international if country.keeps_prefix_abroad =>
       after_code(start, @prefix, @rest, rule.mask.layout)
-    // A digit that was typed has to stay, so the brackets say that it isn't dialed.
-    :international => start.then(" (", @prefix).then(")", @rest, rule.mask.layout)
+    :international if @prefix.is_empty() => {
+      starts_like_prefix = has_prefix(@rest, country.domestic_prefix)
+      if is_bracketed or not starts_like_prefix { return start.then(" ", @rest, rule.mask.layout) }
+      start.then(" ", @rest, unbracketed(rule.mask.layout, country.domestic_prefix.size))
+    }
+    // This prefix isn't dialed, but a digit that was typed has to stay, so it's set apart.
+    :international if is_bracketed => start.then(" (", @prefix).then(")", @rest, rule.mask.layout)
+    :international => start.then(" ", @prefix).then(" ", @rest, rule.mask.layout)
   }
 }

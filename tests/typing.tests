@@ -34,7 +34,8 @@ test "the domestic prefix is neither added nor dropped" {
   expect shown("1800555", montana) == "1-800-555"
   expect shown("88121", at("RU")) == "8 (812) 1"
   expect shown("8121", at("RU")) == "812 1"
-  expect shown("+440207", anywhere) == "+44 (0)20 7"
+  expect shown("+440207", anywhere) == "+44 0 20 7"
+  expect shown("+44(0)207", anywhere) == "+44 (0)20 7"
   expect shown("+9990612", anywhere) == "+999 061–2"
 }
 
@@ -156,9 +157,11 @@ test "a field doesn't make a prefix of a digit in a number that has no pattern" 
   expect plans.parse(field) == Number("7", "8432123456")
 }
 
-test "the brackets that a shorter pattern left in a field don't make a digit a prefix" {
+test "a field doesn't make a prefix of a digit that a shorter pattern brackets" {
   patterns: List<Pattern> = [Pattern { digits: "(x) xxx" }, Pattern { digits: "xxx xxx" }]
   plans = Plans([Plan { country_code: "9", regions: [], domestic_prefix: "8", patterns }])
+  expect field_after(plans, "+9812", anywhere) == "+9 8 12"
+  expect field_after(plans, "+9712", anywhere) == "+9 (7) 12"
   field = field_after(plans, "+9812345", anywhere)
   expect field == "+9 812 345"
   expect plans.parse(field) == Number("9", "812345")
