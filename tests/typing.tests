@@ -166,3 +166,9 @@ test "a field doesn't make a prefix of a digit that a shorter pattern brackets" 
   expect field == "+9 812 345"
   expect plans.parse(field) == Number("9", "812345")
 }
+
+test "a field keeps a prefix's brackets when the number has no pattern" {
+  field = shown("+44 (0)800 1111", anywhere)
+  expect world().parse(field) == Number("44", "8001111")
+  expect field == "+44 (0)8001111"
+}
