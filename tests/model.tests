@@ -315,3 +315,15 @@ test "a field never changes which number follows a country code" (sample: Sample
     }
   }
 }
+
+test "a field never changes what a prefix's brackets mean" (sample: Sample, keys: [Key; 7]) {
+  plans = sample.plans()
+  away = Location { region: "YY" }
+  for start in ["+", sample.neighbor.exit.leaving()] {
+    for size in 1..=7 {
+      typed = "{start}9 ({sample.domestic.digits}){spelled(keys[..size])}"
+      pasted = plans.format_partial(typed, away).text
+      expect read_number(plans, pasted, away) == read_number(plans, typed, away)
+    }
+  }
+}
