@@ -26,7 +26,7 @@
 - No form rewrites digits, so a plan can't insert any in the middle of a number, as Argentina's mobile "15" would need.
 - Typed digits of any script become 0 to 9.
 - While typing, a pattern that matches the digits as they are beats one that needs more. Digits with no prefix are taken as local for as long as they could be.
-- After a country code, a field puts no brackets of its own around digits that could be the domestic prefix, even if the pattern has them.
+- After a country code, a field puts no brackets of its own around digits that could be the domestic prefix, even if the pattern has them. It keeps those that are already around a prefix, even if no pattern matches.
 - While typing, no separator follows the last digit, so a bracket closes only when the next digit comes.
 - From the first letter or sign, such as "ext" or "#", typed text is left as it is. Letters aren't turned into keypad digits.
 - `parse` refuses a country code that has no plan, and a number with no country code that matches no pattern.

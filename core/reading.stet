@@ -152,6 +152,11 @@ fn Call.grouped(self) -> Draft {
     if reading.grouped(@country, @start, @is_bracketed) is some(draft) { return draft }
   }
 
+  // Without its brackets, `parse` would take this prefix for part of the number.
+  if @is_bracketed and with_prefix(:international, @country, @digits) is some(prefixed) {
+    return @start.then(" (", prefixed.prefix).then(")", prefixed.rest)
+  }
+
   @start.then(if @start.digits.is_empty() { "" } else { " " }, @digits)
 }
 
