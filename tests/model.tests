@@ -327,3 +327,18 @@ test "a field never changes what a prefix's brackets mean" (sample: Sample, keys
     }
   }
 }
+
+test "a formatted number can be edited into any that matches" (sample: Sample, keys: [Key; 5]) {
+  plans = sample.plans()
+  for start in ["", sample.domestic.digits] {
+    digits = start + spelled(keys)
+    for size in 3..=5 {
+      if sample.winner(digits[..size]) is none { continue }
+      for old_size in 3..size {
+        edited = plans.format(Number("9", digits[..old_size]), Location {}) + digits[old_size..size]
+        field = plans.format_partial(edited, Location {}).text
+        expect plans.parse(field) == Number("9", digits[..size])
+      }
+    }
+  }
+}
