@@ -1,7 +1,7 @@
 // A plan that has been checked, and the choice among its patterns.
 
 import unicode
-import ./layout { Digits, Gap, Layout }
+import ./layout { Digits, Gap, Layout, has_brackets }
 import ./mask { Mask }
 import ./plan { Label, Pattern, Plan, PlanProblem }
 
@@ -152,6 +152,13 @@ pub fn Country.likeliest_rule(self, digits: Str) -> read Rule? {
   claim (result is none) == every rule in @rules { not rule.mask.allows_at(0, digits) }
 
   @rule_for(digits) else @most_specific(digits, :start)
+}
+
+// Whether some pattern's numbers can start with these digits, in brackets of their own.
+pub fn Country.brackets_start(self, digits: Str) -> Bool {
+  @rules.any(
+    rule => rule.mask.can_start_with(digits) and has_brackets(rule.mask.layout, 0, digits.size)
+  )
 }
 
 // How much of a number some digits are.

@@ -4,7 +4,7 @@
 import ./country { Country }
 import ./entry { Entry }
 import ./forms { Form, after_code, has_prefix, leaving }
-import ./layout { Digits, Draft, has_brackets, unbracketed }
+import ./layout { Digits, Draft, unbracketed }
 
 // Where some dialed digits lead. If no plan applies, all that's known is how to write them.
 pub type Route = known(Call) | unknown_code(Draft) | unknown_home(Draft)
@@ -90,9 +90,9 @@ fn abroad(country: Country, digits: Digits, is_prefix_bracketed: Bool) -> List<R
   prefixed = with_prefix(:international, country, digits) else return [whole]
   if country.keeps_prefix_abroad { return [prefixed] }
   if is_prefix_bracketed {
-    // Brackets that the number's own pattern would put there say nothing about a prefix.
-    gaps = country.likeliest_rule(digits)?.mask.layout else []
-    return if has_brackets(gaps, 0, prefixed.prefix.size) { [whole, prefixed] } else { [prefixed] }
+    // Brackets that a pattern could have put there say nothing about a prefix. It may be one that
+    // only matched before the number was edited.
+    return if country.brackets_start(prefixed.prefix) { [whole, prefixed] } else { [prefixed] }
   }
 
   // People often leave the prefix in. But if a subscriber's number can start that way, taking it

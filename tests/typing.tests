@@ -176,9 +176,14 @@ test "a field keeps a prefix's brackets when the number has no pattern" {
 test "adding to a formatted number doesn't make a prefix of a digit that its pattern bracketed" {
   patterns: List<Pattern> = [Pattern { digits: "(x) xxx" }, Pattern { digits: "xxx xxx" }]
   plans = Plans([Plan { country_code: "9", regions: [], domestic_prefix: "8", patterns }])
-  added = each("4", "45", "456")
-  field = plans.format_partial(plans.format(Number("9", "8123"), anywhere) + added, anywhere).text
+  (added, digits) = each(
+    ("45", "812345"),
+    ("4567", "81234567"),
+    // These match only without the 8, and are just how someone would write them with a prefix.
+    ("4", "1234"),
+    ("456", "123456"),
+  )
 
-  // With "4", what follows the brackets is a whole number, so they're taken to hold a prefix.
-  expect plans.parse(field).digits == if added == "4" { "1234" } else { "8123{added}" }
+  field = plans.format_partial(plans.format(Number("9", "8123"), anywhere) + added, anywhere).text
+  expect plans.parse(field).digits == digits
 }
