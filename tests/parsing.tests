@@ -111,3 +111,12 @@ test "any text is refused or read, and then keeps its country" (ending: Text) {
   number = world().parse("+44 {ending}") catch _ { return }
   expect number.country_code == "44"
 }
+
+test "a number that's a digit short isn't completed by its prefix" {
+  // These would be +7 891 612-34-56 and +44 02 0794 6095.
+  expect world().parse("8 (916) 123-45-6", at("RU")) fails :unrecognized
+
+  patterns: List<Pattern> = [Pattern { digits: "xx xxxx xxxx" }]
+  plans = Plans([Plan { country_code: "44", regions: ["GB"], domestic_prefix: "0", patterns }])
+  expect plans.parse("020 7946 095", at("GB")) fails :unrecognized
+}
