@@ -342,3 +342,24 @@ test "a formatted number can be edited into any that matches" (sample: Sample, k
     }
   }
 }
+
+fn Sample.needs_prefix(self, digits: Str) -> Bool {
+  @winner(digits) is some(index) and not @national_prefix(@shapes[index]).is_empty()
+}
+
+test "a national form that's cut short never gains its prefix" (sample: Sample, keys: [Key; 5]) {
+  plans = sample.plans()
+  home = Location { region: "ZZ" }
+  for size in 3..=5 {
+    number = Number("9", spelled(keys[..size]))
+    if not sample.needs_prefix(number.digits) or plans.form(number, home) != :national { continue }
+    text = plans.format(number, home)
+    for missing in 1..=size - 2 {
+      found = read_number(plans, text[..text.size - missing], home) else continue
+
+      // The same digits may be the right way to dial a number that has no prefix.
+      expect found.digits == number.digits[..size - missing]
+        or not sample.needs_prefix(found.digits)
+    }
+  }
+}
