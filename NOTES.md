@@ -30,6 +30,6 @@
 - While typing, no separator follows the last digit, so a bracket closes only when the next digit comes.
 - From the first letter or sign, such as "ext" or "#", typed text is left as it is. Letters aren't turned into keypad digits.
 - `parse` refuses a country code that has no plan, and a number with no country code that matches no pattern.
-- If digits with no country code could be two numbers, `parse` takes them as starting with the domestic prefix, or else as local. It also accepts a national number whose prefix was left out.
+- If digits with no country code could be two numbers, `parse` takes them as starting with the domestic prefix, or else as local. It also accepts a national number whose prefix was left out. But if that number starts like the prefix, it must have no separators, or its first must be where its pattern has one.
 - After a country code, `parse` drops a domestic prefix only if the plan keeps it abroad, if it's in brackets of its own, or if the rest matches a pattern and no pattern starts like the prefix. If one of the plan's patterns could have put the brackets there, they count only when the rest matches a pattern and the whole doesn't.
 - `parse` reads an extension after "x", "ext", "extension", ";ext=", "#", "," or any plan's label.

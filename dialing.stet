@@ -314,7 +314,10 @@ pub fn Plans.parse(self, text: Str, writer: Location = Location {}) -> Number fa
   if entry.digits.is_empty() { fail :no_digits }
 
   match @route(entry, writer) {
-    :known(call) => Number(call.country.code, call.subscriber() else fail :unrecognized, extension)
+    :known(call) => {
+      digits = call.subscriber(entry.first_break()) else fail :unrecognized
+      Number(call.country.code, digits, extension)
+    }
     :unknown_code(_) => fail :unknown_country_code
     :unknown_home(_) => fail :no_country_code
   }

@@ -73,6 +73,15 @@ pub fn Entry.first_mark(self) -> Size? {
 // Returns the digits of the number and its prefixes.
 pub fn Entry.dialed(self) -> Digits { @digits[..@first_mark() else @digits.size] }
 
+// Returns how many dialed digits come before the first gap among them, if there is one.
+pub fn Entry.first_break(self) -> Size? {
+  for at in 1..@dialed().size {
+    if not @gaps[at].is_empty() { return at }
+  }
+
+  none
+}
+
 // Whether the `size` digits at `start` have brackets of their own, as the 0 in "+44 (0)20" does.
 pub fn Entry.is_bracketed(self, start: Size, size: Size) -> Bool {
   has_brackets(@gaps, start, size)

@@ -121,13 +121,23 @@ fn Reading.is_dialable(self, country: Country) -> Bool {
   }
 }
 
+// Whether this is a whole national number whose prefix was left out. One that starts like the
+// prefix could as well have it and be unfinished, so its first group has to end where its pattern
+// says.
+fn Reading.only_lacks_prefix(self, country: Country, first_break: Size?) -> Bool {
+  if @form != :national { return false }
+  rule = country.rule_for(@rest) else return false
+  at = first_break else return true
+  not has_prefix(@rest, country.domestic_prefix)
+    or rule.mask.layout.get(at) is some(gap) and not gap.is_empty()
+}
+
 // Returns the subscriber's own digits in a finished number. Returns none for one that was dialed at
 // home and matches no pattern, since a guess at its prefix or its area code could change it.
-pub fn Call.subscriber(self) -> Digits? {
+// `first_break` is how many digits were written before the first separator.
+pub fn Call.subscriber(self, first_break: Size?) -> Digits? {
   chosen = @readings.first_where(reading => reading.is_dialable(@country))
-    else @readings.first_where(
-      reading => reading.form == :national and @country.rule_for(reading.rest) is not none
-    )
+    else @readings.first_where(reading => reading.only_lacks_prefix(@country, first_break))
     else @readings.first_where(reading => reading.form == :international)
 
   chosen?.subscriber()

@@ -120,3 +120,10 @@ test "a number that's a digit short isn't completed by its prefix" {
   plans = Plans([Plan { country_code: "44", regions: ["GB"], domestic_prefix: "0", patterns }])
   expect plans.parse("020 7946 095", at("GB")) fails :unrecognized
 }
+
+test "a prefix may be left out, unless the grouping says that it's there" {
+  text = each("8432123456", "(843) 2123456", "843212-34-56", "8432123456 x1")
+  expect world().parse(text, at("RU")).digits == "8432123456"
+  expect world().parse(each("916 123-45-67", "91 61 23 45 67"), at("RU")).digits == "9161234567"
+  expect world().parse(each("8 432123456", "8432 123456"), at("RU")) fails :unrecognized
+}

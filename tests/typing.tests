@@ -187,3 +187,9 @@ test "adding to a formatted number doesn't make a prefix of a digit that its pat
   field = plans.format_partial(plans.format(Number("9", "8123"), anywhere) + added, anywhere).text
   expect plans.parse(field).digits == digits
 }
+
+test "what a field shows as unfinished isn't read as a whole number" {
+  field = field_after(world(), each("8916123456", "8432123456"), at("RU"))
+  expect field.starts_with("8 (")
+  expect world().parse(field, at("RU")) fails :unrecognized
+}
