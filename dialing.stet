@@ -253,6 +253,9 @@ fn Plans.shortest_form(self, number: Number, reader: Location) -> (Form, Draft) 
 
 // It's empty if the reader is shown "+".
 fn Plans.exit_prefix_for(self, reader: Location) -> Digits {
+  // The claims on `format` go by this answer, so it needs a claim of its own.
+  claim result.is_empty() or @country_at(reader.region)?.exit_prefix == result
+
   if reader.prefers_plus { "" } else { @country_at(reader.region)?.exit_prefix else "" }
 }
 

@@ -51,7 +51,12 @@ spec fn in_ascii(char: Char) -> [u8] {
   }
 }
 
-fn ascii_digit(char: Char) -> u8? { '0' + u8(try unicode.digit_value(char)) }
+fn ascii_digit(char: Char) -> u8? {
+  // The claims that no typed digit changes go by this answer, so it needs a claim of its own.
+  claim if char is '0'..='9' { result is some(digit) and Char(digit) == char }
+
+  '0' + u8(try unicode.digit_value(char))
+}
 
 // Whether it starts with a plus, apart from separators.
 pub fn Entry.has_plus(self) -> Bool { without_separators(@gaps[0]) == "+" }
