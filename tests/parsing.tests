@@ -39,6 +39,12 @@ test "a pattern's own brackets don't make a digit a prefix" {
   expect plans.format_partial("+9 (8) 12", anywhere).text == "+9 (8) 12"
 }
 
+test "a pattern's brackets around other digits say nothing about a prefix's" {
+  patterns: List<Pattern> = [Pattern { digits: "(7) xxx" }]
+  plans = Plans([Plan { country_code: "9", regions: [], domestic_prefix: "8", patterns }])
+  expect plans.parse("+9 (8) 123").digits == "123"
+}
+
 test "a bracketed prefix is dropped if only the rest is a whole number" {
   patterns: List<Pattern> = [Pattern { digits: "(06) xxxx" }, Pattern { digits: "1xx" }]
   plans = Plans([Plan { country_code: "9", regions: [], domestic_prefix: "06", patterns }])
