@@ -65,7 +65,7 @@ For all plans, numbers and locations:
 - `Plans` keeps each plan's code, regions, prefixes and label as they were supplied. A number gets the one plan with exactly its country code, and a reader the one that lists their region.
 - The digits that `format` writes are exactly its form's prefixes, the subscriber's digits and the extension, in that order. A local form leaves out the reader's own area code and nothing else.
 - An extension comes right after the reader's label, which has no digit and is more than separators.
-- An international form has the domestic prefix exactly when the plan keeps it abroad.
+- An international form starts with "+" or the reader's own exit prefix. It has the domestic prefix exactly when the plan keeps it abroad.
 - A pattern matches exactly the numbers that have an allowed length, and an allowed digit in each place. If any match, the one that's chosen matches the fewest numbers of that length, and ties go as described above.
 - `format` writes the separators that the chosen pattern has for that form, each before its digit. If no pattern matches, the subscriber's digits are side by side.
 - A national or local form goes only to a reader under the number's country code, and a local one only if the reader's area code is the whole of the number's.
@@ -78,10 +78,12 @@ That the cursor you pass lies within the text is checked on every call.
 
 ### What's only tested
 The proofs stop at these:
-- **Reading a pattern's text.** The proofs start from the digits and separators that were read. Reading them, keeping the patterns in order, checking `national` and `local` against `digits`, and accepting a valid plan are tested.
+- **Reading a pattern's text.** The proofs start from the digits and separators that were read. Reading them, keeping the patterns in order, checking `national` and `local` against `digits`, telling whether a national form has the prefix, and accepting a valid plan are tested.
 - **Which characters** count as separators, and the values of other scripts' digits.
 - **Using a short form whenever one will do,** and choosing between "+" and the exit prefix.
-- **How `format_partial` groups digits,** what it does with text that starts with a letter or a sign, and where among separators it puts the cursor.
+- **How `format_partial` groups digits,** that it keeps a leading "+" and a prefix's brackets, what it does with text that starts with a letter or a sign, and where among separators it puts the cursor.
 - **All of `parse`.**
 
-tests/model.tests generates pairs of plans, with overlapping patterns and varied prefixes and labels. It compares `format` with a plain model, and checks that each form of a matching number reads back as that number, with its extension. A number that matches no pattern may not read back: `parse` can refuse it, or take it for one that does match.
+tests/model.tests generates pairs of plans, with overlapping patterns and varied prefixes and labels. It compares `format` with a plain model, and checks that each form of a matching number reads back as that number, with its extension. It also checks that passing through a field doesn't change which number follows a country code.
+
+A number that matches no pattern may not read back, even from its "+" form: `parse` can refuse it, or take it for one that does match. To keep such a number exactly, store its `country_code`, `digits` and `extension`.
