@@ -1,7 +1,7 @@
 // Compares the package with a plain model, on generated plans. They use few digits, so that
 // patterns often overlap and numbers often start like a prefix.
 
-import dialing { Location, Number, Pattern, Plan, Plans }
+import dialing { Location, Number, NumberError, Pattern, Plan, Plans }
 
 table Place | source: Str | allows: Str {
   zero      | "0"         | "0"
@@ -297,8 +297,11 @@ test "typing keeps every digit, and the cursor between the same two" (
   }
 }
 
-fn read_number(plans: Plans, text: Str, writer: Location) -> Number? {
-  plans.parse(text, writer) catch _ { none }
+type Outcome = accepted(Number) | refused(NumberError)
+
+fn outcome(plans: Plans, text: Str, writer: Location) -> Outcome {
+  number = plans.parse(text, writer) catch error { return :refused(error) }
+  :accepted(number)
 }
 
 test "a field never changes which number follows a country code" (sample: Sample, keys: [Key; 7]) {
@@ -310,8 +313,8 @@ test "a field never changes which number follows a country code" (sample: Sample
       typed.add(key.digit)
       field = plans.format_partial(field + key.digit, away).text
       pasted = plans.format_partial(typed, away).text
-      expect read_number(plans, field, away) == read_number(plans, typed, away)
-      expect read_number(plans, pasted, away) == read_number(plans, typed, away)
+      expect outcome(plans, field, away) == outcome(plans, typed, away)
+      expect outcome(plans, pasted, away) == outcome(plans, typed, away)
     }
   }
 }
@@ -323,7 +326,7 @@ test "a field never changes what a prefix's brackets mean" (sample: Sample, keys
     for size in 1..=7 {
       typed = "{start}9 ({sample.domestic.digits}){spelled(keys[..size])}"
       pasted = plans.format_partial(typed, away).text
-      expect read_number(plans, pasted, away) == read_number(plans, typed, away)
+      expect outcome(plans, pasted, away) == outcome(plans, typed, away)
     }
   }
 }
@@ -355,11 +358,60 @@ test "a national form that's cut short never gains its prefix" (sample: Sample, 
     if not sample.needs_prefix(number.digits) or plans.form(number, home) != :national { continue }
     text = plans.format(number, home)
     for missing in 1..=size - 2 {
-      found = read_number(plans, text[..text.size - missing], home) else continue
+      :accepted(found) = outcome(plans, text[..text.size - missing], home) else continue
 
       // The same digits may be the right way to dial a number that has no prefix.
       expect found.digits == number.digits[..size - missing]
         or not sample.needs_prefix(found.digits)
+    }
+  }
+}
+
+fn Shape.can_start(self, prefix: Prefix) -> Bool {
+  places = [@area, @rest[0], @rest[1]]
+  every at, digit in prefix.digits.bytes { places[at].allows.has(digit) }
+}
+
+// The subscriber's own digits, out of those that follow the country code.
+fn Sample.subscriber(self, dialed: Str, is_bracketed: Bool) -> Text {
+  if not starts(dialed, @domestic) { return dialed }
+  rest = dialed[@domestic.digits.size..]
+  if @keeps_prefix { return rest }
+
+  rivals = @shapes.filter(shape => shape.can_start(@domestic))
+  is_rest_better = @winner(rest) is not none and @winner(dialed) is none
+  is_dropped = if is_bracketed {
+    is_rest_better or @domestic.digits.size > 1 or not rivals.any(shape => shape.brackets_area)
+  } else {
+    is_rest_better and rivals.is_empty()
+  }
+
+  if is_dropped { rest } else { dialed }
+}
+
+// Why a subscriber's digits are refused after the country code, if they are.
+fn Sample.refusal(self, digits: Str) -> NumberError? {
+  if digits.is_empty() { return :no_digits }
+  none
+}
+
+test "reading after a country code agrees with the model" (sample: Sample, keys: [Key; 7]) {
+  plans = sample.plans()
+  prefix = sample.domestic.digits
+  for (written, lead) in [("", ""), (prefix, prefix), ("({prefix})"[..], prefix)] {
+    for size in 1..=7 {
+      rest = spelled(keys[..size])
+      digits = sample.subscriber(lead + rest, is_bracketed: written != lead)
+      expected: Outcome = if sample.refusal(digits) is some(error) {
+        :refused(error)
+      } else {
+        :accepted(Number("9", digits, extension: "01"))
+      }
+
+      for start in ["+", sample.neighbor.exit.leaving()] {
+        text = "{start}9 {written}{rest} x01"
+        expect outcome(plans, text, Location { region: "YY" }) == expected
+      }
     }
   }
 }
