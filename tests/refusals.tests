@@ -1,0 +1,61 @@
+// What `parse` refuses after a country code, and the numbers with no pattern that it still accepts.
+
+import dialing { Number, Pattern, Plan, Plans }
+import ../samples { anywhere, at }
+
+fn plan(code: Str, region: Str, exit: Str, domestic: Str, patterns: [Text]) -> Plan {
+  Plan {
+    country_code: code,
+    regions: [region],
+    exit_prefix: exit,
+    domestic_prefix: domestic,
+    patterns: patterns.map(digits => Pattern { digits }),
+  }
+}
+
+// Plans that leave out many real numbers.
+fn sparse() -> Plans {
+  Plans([
+    plan("1", "US", "011", "1", ["[2-9]xx xxx xxxx"]),
+    plan("44", "GB", "00", "0", ["2x xxxx xxxx"]),
+    plan("7", "RU", "810", "8", ["812 xxx-xx-xx", "9xx xxx-xx-xx"]),
+    plan("49", "DE", "00", "0", ["30 xxxxx???"]),
+    plan("33", "FR", "00", "0", []),
+  ]) catch e {
+    panic("{e}")
+  }
+}
+
+test "an extension or a second number doesn't run into a whole number" {
+  text = each("+1 406-555-0123-12", "+1 406 555 0123 / 0124")
+  expect sparse().parse(text) fails _
+  expect sparse().parse("00 1 406-555-0123-12", at("GB")) fails _
+}
+
+test "a field shows too many digits, and its text is refused" {
+  field = sparse().format_partial("+1 406-555-0123-12", anywhere).text
+  expect field == "+1 406555012312"
+  expect sparse().parse(field) fails _
+}
+
+test "an extension and a dropped prefix don't count toward a number's length" {
+  expect sparse().parse("+1 406 555 0123 x 0124") == Number("1", "4065550123", "0124")
+  expect sparse().parse("+1 1 406 555 0123") == Number("1", "4065550123")
+  expect sparse().parse("+44 020 7946 0958") == Number("44", "2079460958")
+  expect sparse().parse("+44 (0)7700 900123") == Number("44", "7700900123")
+  expect sparse().parse("+7 (8) 812 123 45 67") == Number("7", "8121234567")
+}
+
+test "a number may be as long as a pattern with its optional digits" {
+  expect sparse().parse("+49 30 123456-12") == Number("49", "3012345612")
+  expect sparse().parse("+49 89 12345678") == Number("49", "8912345678")
+  expect sparse().parse("+49 30 123456-123") fails _
+}
+
+test "a plan with no patterns takes any digits" {
+  expect sparse().parse("+33 01 23 45 67 89 00") == Number("33", "012345678900")
+}
+
+test "digits that would be refused can still be made into a number, and shown" {
+  expect sparse().format(Number("1", "406555012312"), anywhere) == "+1 406555012312"
+}
