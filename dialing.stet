@@ -312,6 +312,11 @@ pub fn Plans.format_partial(self, typed: Str, reader: Location, cursor: Size? = 
 
 // Reads a finished number, as `format` writes it or as someone at `writer` would type it.
 pub fn Plans.parse(self, text: Str, writer: Location = Location {}) -> Number fails NumberError {
+  // If the number's plan has patterns, one of them has room for all its digits.
+  claim if succeeds and @country_of(result) is some(own) and not own.rules.is_empty() {
+    any rule in own.rules { result.digits.size <= rule.mask.layout.size }
+  }
+
   entry = Entry(text)
   extension = @extension_in(entry) else fail :not_digits
   if entry.digits.is_empty() { fail :no_digits }

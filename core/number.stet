@@ -18,6 +18,7 @@ pub type NumberError =
   | no_digits
   | not_digits
   | unrecognized
+  | too_many_digits
 
 NumberError is Shown {
   fn text(self) -> Text {
@@ -27,6 +28,7 @@ NumberError is Shown {
       :no_digits => "the number has no digits of its own"
       :not_digits => "the number has something other than digits"
       :unrecognized => "the number matches no pattern, so it needs its country code"
+      :too_many_digits => "the number has too many digits"
     }
   }
 }

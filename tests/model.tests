@@ -392,6 +392,8 @@ fn Sample.subscriber(self, dialed: Str, is_bracketed: Bool) -> Text {
 // Why a subscriber's digits are refused after the country code, if they are.
 fn Sample.refusal(self, digits: Str) -> NumberError? {
   if digits.is_empty() { return :no_digits }
+  if @shapes.is_empty() or @winner(digits) is not none { return none }
+  if @shapes.all(shape => digits.size > 3 + shape.optional) { return :too_many_digits }
   none
 }
 
