@@ -14,7 +14,7 @@ import ./core/layout { Draft, Gap, Written, digits_in, laid_out, locates }
 import ./core/mask
 import ./core/number as numbers
 import ./core/plan as plans
-import ./core/reading { Route }
+import ./core/reading { Route, check_plausible }
 
 pub type Digits = layout.Digits
 pub type Form = forms.Form
@@ -324,6 +324,7 @@ pub fn Plans.parse(self, text: Str, writer: Location = Location {}) -> Number fa
   match @route(entry, writer) {
     :known(call) => {
       digits = call.subscriber(entry.first_break()) else fail :unrecognized
+      check_plausible(call.country, digits)
       Number(call.country.code, digits, extension)
     }
     :unknown_code(_) => fail :unknown_country_code

@@ -5,6 +5,7 @@ import ./country { Country }
 import ./entry { Entry }
 import ./forms { Form, after_code, has_prefix, leaving }
 import ./layout { Digits, Draft, unbracketed }
+import ./number { NumberError }
 
 // Where some dialed digits lead. If no plan applies, all that's known is how to write them.
 pub type Route = known(Call) | unknown_code(Draft) | unknown_home(Draft)
@@ -141,6 +142,15 @@ pub fn Call.subscriber(self, first_break: Size?) -> Digits? {
     else @readings.first_where(reading => reading.form == :international)
 
   chosen?.subscriber()
+}
+
+// Refuses a subscriber's digits if they're likelier to be a slip than a number that the plan leaves
+// out, since nobody could dial what was saved.
+pub fn check_plausible(country: Country, digits: Digits) fails NumberError {
+  claim if country.rules.is_empty() or country.rule_for(digits) is not none { succeeds }
+
+  if country.rules.is_empty() { return }
+  if country.rules.all(rule => digits.size > rule.mask.layout.size) { fail :too_many_digits }
 }
 
 // Groups digits that may be unfinished.

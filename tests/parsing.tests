@@ -23,7 +23,7 @@ test "any separator may stand between digits" {
 
 test "a subscriber's digit isn't taken for a prefix" {
   expect world().parse(each("8 843 212-34-56", "843 212-34-56"), at("RU")).digits == "8432123456"
-  expect world().parse("+7 843 212-34-567").digits == "84321234567"
+  expect world().parse("+7 843 212-34-567") fails :too_many_digits
   expect world().parse("(+7 8) 43 212-34-56").digits == "8432123456"
   expect world().parse("+7 (8) 843 212-34-56").digits == "8432123456"
   expect world().parse("+39 (0)6 1234 5678").digits == "0612345678"

@@ -1,6 +1,6 @@
 // What `parse` refuses after a country code, and the numbers with no pattern that it still accepts.
 
-import dialing { Number, Pattern, Plan, Plans }
+import dialing { Number, NumberError, Pattern, Plan, Plans }
 import ../samples { anywhere, at }
 
 fn plan(code: Str, region: Str, exit: Str, domestic: Str, patterns: [Text]) -> Plan {
@@ -28,14 +28,14 @@ fn sparse() -> Plans {
 
 test "an extension or a second number doesn't run into a whole number" {
   text = each("+1 406-555-0123-12", "+1 406 555 0123 / 0124")
-  expect sparse().parse(text) fails _
-  expect sparse().parse("00 1 406-555-0123-12", at("GB")) fails _
+  expect sparse().parse(text) fails :too_many_digits
+  expect sparse().parse("00 1 406-555-0123-12", at("GB")) fails :too_many_digits
 }
 
 test "a field shows too many digits, and its text is refused" {
   field = sparse().format_partial("+1 406-555-0123-12", anywhere).text
   expect field == "+1 406555012312"
-  expect sparse().parse(field) fails _
+  expect sparse().parse(field) fails :too_many_digits
 }
 
 test "an extension and a dropped prefix don't count toward a number's length" {
@@ -49,7 +49,7 @@ test "an extension and a dropped prefix don't count toward a number's length" {
 test "a number may be as long as a pattern with its optional digits" {
   expect sparse().parse("+49 30 123456-12") == Number("49", "3012345612")
   expect sparse().parse("+49 89 12345678") == Number("49", "8912345678")
-  expect sparse().parse("+49 30 123456-123") fails _
+  expect sparse().parse("+49 30 123456-123") fails :too_many_digits
 }
 
 test "a plan with no patterns takes any digits" {
@@ -58,4 +58,8 @@ test "a plan with no patterns takes any digits" {
 
 test "digits that would be refused can still be made into a number, and shown" {
   expect sparse().format(Number("1", "406555012312"), anywhere) == "+1 406555012312"
+}
+
+test "a refusal has a message for a form to show" {
+  expect "{NumberError.too_many_digits}" == "the number has too many digits"
 }

@@ -178,7 +178,6 @@ test "adding to a formatted number doesn't make a prefix of a digit that its pat
   plans = Plans([Plan { country_code: "9", regions: [], domestic_prefix: "8", patterns }])
   (added, digits) = each(
     ("45", "812345"),
-    ("4567", "81234567"),
     // These match only without the 8, and are just how someone would write them with a prefix.
     ("4", "1234"),
     ("456", "123456"),
@@ -186,6 +185,18 @@ test "adding to a formatted number doesn't make a prefix of a digit that its pat
 
   field = plans.format_partial(plans.format(Number("9", "8123"), anywhere) + added, anywhere).text
   expect plans.parse(field).digits == digits
+}
+
+test "a bracketed digit still counts when an edit leaves the number with no pattern" {
+  patterns: List<Pattern> = [Pattern { digits: "(x) xxx" }, Pattern { digits: "xxx xxx" }]
+  var plan = Plan { country_code: "9", regions: [], domestic_prefix: "8", patterns }
+  plans = Plans([plan])
+  edited = plans.format(Number("9", "8123"), anywhere) + "4567"
+  expect plans.parse(plans.format_partial(edited, anywhere).text) fails :too_many_digits
+
+  plan.patterns.push(Pattern { digits: "7xxx xxxx" })
+  longer = Plans([plan])
+  expect longer.parse(longer.format_partial(edited, anywhere).text).digits == "81234567"
 }
 
 test "what a field shows as unfinished isn't read as a whole number" {
