@@ -24,3 +24,10 @@ pub fn world() -> Plans {
 }
 
 const demo_plans: [u8] = embed "demo/plans.json"
+
+// Returns what a field holds once all the keys have been typed.
+pub fn field_after(plans: Plans, keys: Str, reader: Location) -> Text {
+  var field = ""
+  for key in keys.chars { field = plans.format_partial("{field}{key}", reader).text }
+  field
+}

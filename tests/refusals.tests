@@ -1,7 +1,7 @@
 // What `parse` refuses after a country code, and the numbers with no pattern that it still accepts.
 
 import dialing { Number, NumberError, Pattern, Plan, Plans }
-import ../samples { anywhere, at }
+import ../samples { anywhere, at, field_after }
 
 fn plan(code: Str, region: Str, exit: Str, domestic: Str, patterns: [Text]) -> Plan {
   Plan {
@@ -52,12 +52,34 @@ test "a number may be as long as a pattern with its optional digits" {
   expect sparse().parse("+49 30 123456-123") fails :too_many_digits
 }
 
+test "a stray domestic prefix doesn't become part of the number" {
+  expect sparse().parse(each("+44 0800 1111", "+44 020 7946 095")) fails _
+  expect sparse().parse("011 44 0800 1111", at("US")) fails _
+
+  // This one is too long as well.
+  expect sparse().parse("+44 07700 900123") fails _
+}
+
+test "a prefix that loses its brackets in a field is refused" {
+  expect sparse().parse(field_after(sparse(), "+44 (0)800 1111", anywhere)) fails _
+}
+
+test "a number with no pattern is accepted if its prefix is bracketed or left out" {
+  expect sparse().parse(each("+44 (0)800 1111", "+44 800 1111")) == Number("44", "8001111")
+}
+
+test "where a pattern starts like the prefix, only the length shows a stray one" {
+  expect sparse().parse("+7 8 812 123 45 67") fails :too_many_digits
+  expect sparse().parse("+7 843 212 34 56") == Number("7", "8432123456")
+}
+
 test "a plan with no patterns takes any digits" {
   expect sparse().parse("+33 01 23 45 67 89 00") == Number("33", "012345678900")
 }
 
 test "digits that would be refused can still be made into a number, and shown" {
   expect sparse().format(Number("1", "406555012312"), anywhere) == "+1 406555012312"
+  expect sparse().format(Number("44", "08001111"), anywhere) == "+44 08001111"
 }
 
 test "a refusal has a message for a form to show" {

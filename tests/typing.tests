@@ -1,5 +1,5 @@
 import dialing { Location, Number, Pattern, Plan, Plans }
-import ../samples { anywhere, at, london, montana, world }
+import ../samples { anywhere, at, field_after, london, montana, world }
 
 fn shown(typed: Str, reader: Location) -> Text { world().format_partial(typed, reader).text }
 
@@ -140,13 +140,6 @@ test "any text can be formatted, and doing it again changes no digit's value" (t
   once = world().format_partial(typed, london)
   twice = world().format_partial(once.text, london)
   expect once.positions.map(i => once.text[i]) == twice.positions.map(i => twice.text[i])
-}
-
-// Returns what a field holds once all the keys have been typed.
-fn field_after(plans: Plans, keys: Str, reader: Location) -> Text {
-  var field = ""
-  for key in keys.chars { field = plans.format_partial("{field}{key}", reader).text }
-  field
 }
 
 test "a field doesn't make a prefix of a digit in a number that has no pattern" {
