@@ -317,6 +317,12 @@ pub fn Plans.parse(self, text: Str, writer: Location = Location {}) -> Number fa
     any rule in own.rules { result.digits.size <= rule.mask.layout.size }
   }
 
+  // And it starts with the domestic prefix only if one of them can.
+  claim if succeeds and @country_of(result) is some(own) and not own.rules.is_empty() {
+    not result.digits.starts_with(own.domestic_prefix)
+      or any rule in own.rules { rule.mask.allows_at(0, own.domestic_prefix) }
+  }
+
   entry = Entry(text)
   extension = @extension_in(entry) else fail :not_digits
   if entry.digits.is_empty() { fail :no_digits }

@@ -19,6 +19,7 @@ pub type NumberError =
   | not_digits
   | unrecognized
   | too_many_digits
+  | stray_prefix
 
 NumberError is Shown {
   fn text(self) -> Text {
@@ -29,6 +30,7 @@ NumberError is Shown {
       :not_digits => "the number has something other than digits"
       :unrecognized => "the number matches no pattern, so it needs its country code"
       :too_many_digits => "the number has too many digits"
+      :stray_prefix => "leave out the domestic prefix after the country code"
     }
   }
 }

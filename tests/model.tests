@@ -393,6 +393,10 @@ fn Sample.subscriber(self, dialed: Str, is_bracketed: Bool) -> Text {
 fn Sample.refusal(self, digits: Str) -> NumberError? {
   if digits.is_empty() { return :no_digits }
   if @shapes.is_empty() or @winner(digits) is not none { return none }
+  if starts(digits, @domestic) and not @shapes.any(shape => shape.can_start(@domestic)) {
+    return :stray_prefix
+  }
+
   if @shapes.all(shape => digits.size > 3 + shape.optional) { return :too_many_digits }
   none
 }
