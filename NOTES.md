@@ -35,5 +35,5 @@
 - `parse` refuses a country code that has no plan, and a number with no country code that matches no pattern.
 - If digits with no country code could be two numbers, `parse` takes them as starting with the domestic prefix, or else as local. It also accepts a national number whose prefix was left out. But if that number starts like the prefix, it must have no separators, or its first must be where its pattern has one.
 - After a country code, `parse` drops a domestic prefix only if the plan keeps it abroad, if it's in brackets of its own, or if the rest matches a pattern and no pattern starts like the prefix. If one of the plan's patterns could have put the brackets there, they count only when the rest matches a pattern and the whole doesn't.
-- After a country code, `parse` accepts a number that matches no pattern, unless its plan has patterns and it's longer than all of them, with their optional digits. A dropped prefix and the extension don't count.
+- After a country code, `parse` accepts a number that matches no pattern, with two exceptions if its plan has patterns. It refuses one that starts with the domestic prefix if no pattern can, and otherwise one that's longer than every pattern, with its optional digits. A dropped prefix and the extension don't count.
 - `parse` reads an extension after "x", "ext", "extension", ";ext=", "#", "," or any plan's label.

@@ -150,6 +150,8 @@ pub fn check_plausible(country: Country, digits: Digits) fails NumberError {
   claim if country.rules.is_empty() or country.rule_for(digits) is not none { succeeds }
 
   if country.rules.is_empty() { return }
+  prefix = country.domestic_prefix
+  if has_prefix(digits, prefix) and country.likeliest_rule(prefix) is none { fail :stray_prefix }
   if country.rules.all(rule => digits.size > rule.mask.layout.size) { fail :too_many_digits }
 }
 

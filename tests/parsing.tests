@@ -72,7 +72,7 @@ expect world().parse(each("+999 061–234", "+999 1234")).digits == "1234"
 
 test "a number that matches no pattern needs its country code" {
   expect world().parse(each("+44 800 1111", "+44 (0)800 1111")) == Number("44", "8001111")
-  expect world().parse("+44 0800 1111") == Number("44", "08001111")
+  expect world().parse("+44 0800 1111") fails :stray_prefix
   expect world().parse("0800 1111", london) fails :unrecognized
   expect world()
     .parse("555-0123", Location { ..montana, area_code: each("", "212") }) fails :unrecognized

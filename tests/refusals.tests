@@ -1,7 +1,7 @@
 // What `parse` refuses after a country code, and the numbers with no pattern that it still accepts.
 
 import dialing { Number, NumberError, Pattern, Plan, Plans }
-import ../samples { anywhere, at, field_after }
+import ../samples { anywhere, at, field_after, world }
 
 fn plan(code: Str, region: Str, exit: Str, domestic: Str, patterns: [Text]) -> Plan {
   Plan {
@@ -53,15 +53,15 @@ test "a number may be as long as a pattern with its optional digits" {
 }
 
 test "a stray domestic prefix doesn't become part of the number" {
-  expect sparse().parse(each("+44 0800 1111", "+44 020 7946 095")) fails _
-  expect sparse().parse("011 44 0800 1111", at("US")) fails _
+  expect sparse().parse(each("+44 0800 1111", "+44 020 7946 095")) fails :stray_prefix
+  expect sparse().parse("011 44 0800 1111", at("US")) fails :stray_prefix
 
   // This one is too long as well.
-  expect sparse().parse("+44 07700 900123") fails _
+  expect sparse().parse("+44 07700 900123") fails :stray_prefix
 }
 
 test "a prefix that loses its brackets in a field is refused" {
-  expect sparse().parse(field_after(sparse(), "+44 (0)800 1111", anywhere)) fails _
+  expect sparse().parse(field_after(sparse(), "+44 (0)800 1111", anywhere)) fails :stray_prefix
 }
 
 test "a number with no pattern is accepted if its prefix is bracketed or left out" {
@@ -71,6 +71,21 @@ test "a number with no pattern is accepted if its prefix is bracketed or left ou
 test "where a pattern starts like the prefix, only the length shows a stray one" {
   expect sparse().parse("+7 8 812 123 45 67") fails :too_many_digits
   expect sparse().parse("+7 843 212 34 56") == Number("7", "8432123456")
+}
+
+test "a second prefix is refused once the first is dropped" {
+  expect world().parse(each("+44 (0)0800 1111", "+999 06 0655")) fails :stray_prefix
+  expect world().parse("+999 0655") == Number("999", "55")
+}
+
+test "only the whole of a prefix is refused, and only if the plan has one" {
+  plans = Plans([plan("9", "ZZ", "", each("", "06"), ["1xx"])])
+  expect plans.parse("+9 012") == Number("9", "012")
+}
+
+test "a pattern has to allow the whole of a prefix" {
+  plans = Plans([plan("9", "ZZ", "", "06", ["0", "07x"])])
+  expect plans.parse(each("+9 06", "+9 061")) fails :stray_prefix
 }
 
 test "a plan with no patterns takes any digits" {
@@ -84,4 +99,5 @@ test "digits that would be refused can still be made into a number, and shown" {
 
 test "a refusal has a message for a form to show" {
   expect "{NumberError.too_many_digits}" == "the number has too many digits"
+  expect "{NumberError.stray_prefix}" == "leave out the domestic prefix after the country code"
 }

@@ -147,7 +147,10 @@ test "a field doesn't make a prefix of a digit in a number that has no pattern" 
   plans = Plans([Plan { country_code: "7", regions: [], domestic_prefix: "8", patterns }])
   keys = "+7 843 212 34 56"
   field = each(plans.format_partial(keys, anywhere).text, field_after(plans, keys, anywhere))
-  expect plans.parse(field) == Number("7", "8432123456")
+  expect field == "+7 8 432 123-45-6"
+
+  // No pattern starts with 8. In brackets it would be dropped, and the rest would be accepted.
+  expect plans.parse(field) fails :stray_prefix
 }
 
 test "a field doesn't make a prefix of a digit that a shorter pattern brackets" {
