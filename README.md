@@ -60,6 +60,18 @@ Spaces, dashes, dots, slashes and round brackets separate digits. If only some n
 
 The **most specific** pattern is the one that matches the fewest numbers of the length at hand. In a tie it's the one with fewer optional digits, and then the first that's listed.
 
+## Numbers that match no pattern
+`parse` accepts one only after a country code, which "+" or an exit prefix may lead. If its plan has any patterns, there are two refusals, and the first that applies is given. They judge the digits that are left once any prefix is dropped, without the extension.
+
+| `NumberError` | When | Example | Its message |
+|-|-|-|-|
+| `:stray_prefix` | The digits start with the domestic prefix, and no pattern can. | +44 0800 1111 | leave out the domestic prefix after the country code |
+| `:too_many_digits` | There are more than any pattern allows, counting its optional digits. | +1 406 555 0123 / 0124 | the number has too many digits |
+
+These refusals have limits:
+- **They can turn away a real number if its plan is incomplete.** With no Russian pattern that starts with 8, "+7 843 212 34 56" is refused. `Number` still takes any digits, and `format` shows them.
+- **They miss a slip that leaves a number of an allowed start and length.** Under `30 xxxxx???`, "+49 30 123456-12" is read as 3012345612, even if 12 was meant as an extension.
+
 ## What's proved
 For all plans, numbers and locations:
 - `Plans` keeps each plan's code, regions, prefixes and label as they were supplied. A number gets the one plan with exactly its country code, and a reader the one that lists their region.
@@ -72,6 +84,7 @@ For all plans, numbers and locations:
 - No reader is given the same digits as the short form of two different numbers, leaving extensions aside. A short form never starts with the exit prefix, nor a local one with the domestic prefix.
 - `format_partial` keeps every typed digit, in order, and adds none. Each is at its reported position. The cursor comes after exactly the digits that it was after, and is never inside a character.
 - Once a letter or a sign follows a digit, `format_partial` keeps the rest of the text, so it never joins an extension to the number. Only digits and a full-width plus change there, to ASCII.
+- If a number's plan has patterns, `parse` never gives one that's longer than all of them allow, nor one that starts with the domestic prefix unless one of them can start that way.
 - No index or conversion can fail.
 
 That the cursor you pass lies within the text is checked on every call.
@@ -82,8 +95,8 @@ The proofs stop at these:
 - **Which characters** count as separators, and the values of other scripts' digits.
 - **Using a short form whenever one will do,** and choosing between "+" and the exit prefix.
 - **How `format_partial` groups digits,** that it keeps a leading "+" and a prefix's brackets, what it does with text that starts with a letter or a sign, and where among separators it puts the cursor.
-- **All of `parse`.**
+- **The rest of `parse`:** which texts it accepts, which number and extension it reads from them, and which error it gives.
 
-tests/model.tests generates pairs of plans, with overlapping patterns and varied prefixes and labels. It compares `format` with a plain model, and checks that each form of a matching number reads back as that number, with its extension. It also checks that passing through a field doesn't change which number follows a country code.
+tests/model.tests generates pairs of plans, with overlapping patterns and varied prefixes and labels. It compares `format` with a plain model, and checks that each form of a matching number reads back as that number, with its extension. After a country code, it compares `parse`'s number or refusal with a model too, and checks that passing through a field doesn't change it.
 
 A number that matches no pattern may not read back, even from its "+" form: `parse` can refuse it, or take it for one that does match. To keep such a number exactly, store its `country_code`, `digits` and `extension`.
