@@ -7,6 +7,8 @@
 4. Someone abroad sees my domestic prefix only if my country's plan requires it.
 5. A reader gets a short form only where it reaches me: the national one inside my plan, and the local one inside my area.
 6. While I type, every digit that I typed is where the package says it is, so my cursor stays between the same digits.
+7. If my plan has patterns, `parse` never gives me a number that's longer than all of them allow.
+8. If my plan has patterns, `parse` never gives me a number that starts with the domestic prefix, unless one of them can start that way.
 
 ## Other rules
 - A local form leaves out the area code, for a reader in that area. That doesn't count as losing digits.
