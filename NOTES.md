@@ -4,30 +4,37 @@
 1. No digit of my number is ever lost, added or moved, and my extension never runs into it.
 2. The most specific pattern that matches my number is the one that groups it.
 3. A number that matches no pattern is still shown, with its digits ungrouped.
-4. Someone abroad sees my domestic prefix only if my country's plan requires it.
-5. A reader gets a short form only where it reaches me: the national one inside my plan, and the local one inside my area.
+4. Someone abroad sees my domestic prefix only if my country's plan requires it, or in my limited number's restricted form.
+5. A reader gets a short form only where it reaches me: the national one inside my plan, and the local one inside my area. The restricted form, with its note, is the one exception.
 6. While I type, every digit that I typed is where the package says it is, so my cursor stays between the same digits.
 7. If my plan has patterns, `parse` never gives me a number that's longer than all of them allow.
-8. If my plan has patterns, `parse` never gives me a number that starts with the domestic prefix, unless one of them can start that way.
+8. If my plan has patterns, `parse` never gives me a number that starts with the domestic prefix, unless one of them can start that way. A service pattern counts only for a service number.
+9. A reader outside my limited number's regions is always told where it can be dialed, and nobody else gets a note.
+10. In its regions, a service number is shown as exactly its own digits, which are never another number's local or national form.
+11. My number's restricted form reads back as my number and extension, from anywhere.
 
 ## Other rules
 - A local form leaves out the area code, for a reader in that area. That doesn't count as losing digits.
-- The most specific pattern is the one that matches the fewest numbers, and not the one with the longest fixed start. So `x55` beats `8xx`.
+- The most specific pattern is the one that matches the fewest numbers, and not the one with the longest fixed start. So `x55` beats `8xx`. It alone decides whether a number is limited, and whether it's a service number.
 - A local form that would start like the domestic or the exit prefix gives way to the national form. A national form that would start like the exit prefix gives way to the international one.
-- A short form also gives way to the next longer one if the reader could dial another number by the same digits. So digits that could dial two numbers are shown for neither, even if that takes an international form at home. Only numbers that match a pattern count, and each is taken to be dialable after the domestic prefix.
+- A short form also gives way to the next longer one if the reader could dial another number by the same digits. So digits that could dial two numbers are shown for neither, even if that takes an international form at home. Only numbers that match a pattern count, in every region of their plan, and each but a service number is taken to be dialable after the domestic prefix. A service number itself never gives way.
 - A number that matches no pattern gets the domestic prefix in its national form, and has no local form.
-- A region that no plan lists gets the "+" form. Regions are compared without regard to the case of A to Z. Other letters must be the same.
+- A region that no plan lists gets the "+" form, or a limited number's restricted form. Regions are compared without regard to the case of A to Z. Other letters must be the same.
 - The extension's label comes from the reader's plan. A plan is refused if its label has a digit, or is only separators. Any other character will do, even one that can't be seen.
 - Plans are refused if they share a region, or if one's country code starts with another's.
-- A plan that keeps its prefix abroad must show it in every national form.
+- A plan that keeps its prefix abroad must show it in every national form but a service number's.
 - No form rewrites digits, so a plan can't insert any in the middle of a number, as Argentina's mobile "15" would need.
 - Typed digits of any script become 0 to 9.
 - While typing, a pattern that matches the digits as they are beats one that needs more. Digits with no prefix are taken as local while the pattern that best fits them, after the reader's area code, has a local form.
+- With no country code, a field groups a whole service number by its pattern. Service patterns don't count for what follows a domestic prefix or the reader's area code.
+- A field leaves a note as it is, and groups the digits before it by the reader's own plan.
 - After a country code, a field sets apart a prefix that isn't dialed there, as in "+44 0 20 7", while the rest could come to match. It puts no brackets of its own around digits that could be the domestic prefix, even if the pattern has them. It keeps those that are already around a prefix, even if no pattern matches.
 - While typing, no separator follows the last digit, so a bracket closes only when the next digit comes.
 - From the first letter or sign, such as "ext" or "#", typed text is left as it is. Letters aren't turned into keypad digits.
 - `parse` refuses a country code that has no plan, and a number with no country code that matches no pattern.
-- If digits with no country code could be two numbers, `parse` takes them as starting with the domestic prefix, or else as local. It also accepts a national number whose prefix was left out. But if that number starts like the prefix, it must have no separators, or its first must be where its pattern has one. So "8 (432) 123-45-6" is refused in Russia, since asking again is better than saving a stranger's number.
+- If digits with no country code could be two numbers, `parse` takes them as a service number, or else as starting with the domestic prefix, or else as local. It never drops that prefix to leave a service number. It also accepts a national number whose prefix was left out. But if that number starts like the prefix, it must have no separators, or its first must be where its pattern has one. So "8 (432) 123-45-6" is refused in Russia, since asking again is better than saving a stranger's number.
 - After a country code, `parse` drops a domestic prefix only if the plan keeps it abroad, if it's in brackets of its own, or if the rest matches a pattern and no pattern starts like the prefix. If one of the plan's patterns could have put the brackets there, they count only when the rest matches a pattern and the whole doesn't.
 - After a country code, `parse` accepts a number that matches no pattern, with two exceptions if its plan has patterns. It refuses one that starts with the domestic prefix if no pattern can, and otherwise one that's longer than every pattern, with its optional digits. A dropped prefix and the extension don't count.
+- After a country code, service patterns count as starting like the domestic prefix only for a service number. Whether to drop a prefix goes by all the digits there, and whether to refuse a stray one goes by those that are left. So with the service number 000, "+61 0000" is read as it, and "+61 (0)00" is refused.
 - `parse` reads an extension after "x", "ext", "extension", ";ext=", "#", "," or any plan's label.
+- Text that ends with a note is read as if it were written in the plan that lists all the note's regions, with no area code. A note needs its round brackets, commas between its regions and a space before "only", and can't hold a digit. Its case, other spaces in it and separators around it don't matter.
