@@ -5,6 +5,7 @@ import ./dialing { Location, Pattern, Plan, Plans }
 
 pub const anywhere = Location {}
 pub const london = Location { region: "GB", area_code: "20" }
+pub const berlin = Location { region: "DE", area_code: "30" }
 pub const montana = Location { region: "US", area_code: "406" }
 
 pub fn at(region: Str) -> Location { Location { region } }
@@ -24,6 +25,62 @@ pub fn world() -> Plans {
 }
 
 const demo_plans: [u8] = embed "demo/plans.json"
+
+pub fn service(digits: Str, only_in: [Text]) -> Pattern {
+  Pattern { digits, only_in, service: true }
+}
+
+// Plans with limited numbers and service numbers. Any `added` patterns join the plan for 44.
+pub fn limited_world(added: [Pattern] = []) -> Plans {
+  british: List<Pattern> = [
+    Pattern { digits: "11x xxx xxxx" },
+    Pattern { digits: "800 xxx xxxx", only_in: ["GB"] },
+    Pattern { digits: "0x xxx", only_in: ["GB"] },
+    service("116 xxx", ["GB"]),
+  ]
+
+  Plans([
+    Plan {
+      country_code: "1",
+      regions: ["US", "CA"],
+      exit_prefix: "011",
+      domestic_prefix: "1",
+      patterns: [
+        Pattern { digits: "[2-9]xx-xxx-xxxx", national: "(xxx) xxx-xxxx" },
+        Pattern { digits: "888-xxx-xxxx", national: "1-xxx-xxx-xxxx", only_in: ["US"] },
+        Pattern { digits: "888-777-xxxx" },
+        service("911", ["US", "CA"]),
+      ],
+    },
+    Plan {
+      country_code: "44",
+      regions: ["GB"],
+      exit_prefix: "00",
+      domestic_prefix: "0",
+      patterns: british + added,
+    },
+    Plan {
+      country_code: "49",
+      regions: ["DE"],
+      exit_prefix: "00",
+      domestic_prefix: "0",
+      extension_label: " Durchwahl ",
+      patterns: [Pattern { digits: "30 xxxxx???", local: "xxxxx???" }, service("116 xxx", ["DE"])],
+    },
+    Plan {
+      country_code: "61",
+      regions: ["AU"],
+      exit_prefix: "0011",
+      domestic_prefix: "0",
+      patterns: [Pattern { digits: "2 xxxx xxxx" }, service("000", ["AU"])],
+    },
+  ])
+}
+
+// A made-up plan with two regions and no exit prefix.
+pub fn plan_nine(patterns: [Pattern]) -> Plan {
+  Plan { country_code: "9", regions: ["ZZ", "YY"], domestic_prefix: "0", patterns }
+}
 
 // Returns what a field holds once all the keys have been typed.
 pub fn field_after(plans: Plans, keys: Str, reader: Location) -> Text {

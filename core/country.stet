@@ -3,7 +3,7 @@
 import unicode
 import ./layout { Digits, Gap, Layout, has_brackets }
 import ./mask { Mask }
-import ./plan { Label, Pattern, Plan, PlanProblem }
+import ./plan { Label, Pattern, Plan, PlanProblem, Region }
 
 pub type Country {
   pub readonly code: Digits,
@@ -19,8 +19,13 @@ pub type Country {
   }
 
 // A pattern that has been checked.
-pub data Rule { mask: Mask, national: Layout, local: Layout? }
-  where local is not some(gaps) or gaps.size < mask.layout.size
+pub data Rule {
+  mask: Mask,
+  national: Layout,
+  local: Layout?,
+  only_in: List<Region>,
+  is_service: Bool,
+} where local is not some(gaps) or gaps.size < mask.layout.size
 
 // Whether it has the plan's own fields, and as many rules as the plan has patterns.
 pub spec fn Country.follows(self, plan: Plan) -> Bool {
@@ -76,11 +81,35 @@ fn Rule.new(pattern: Pattern, plan: Plan) -> Rule fails PlanProblem {
   claim if succeeds and plan.domestic_prefix.is_empty() { not result.shows_prefix() }
 
   mask = checked_mask(pattern.digits)
-  national = national_layout(pattern, mask, plan)
-  Rule { national, local: pattern.local.map(source => local_layout(source, mask)), mask }
+  if pattern.service { check_service(pattern, mask, plan) }
+
+  Rule {
+    national: national_layout(pattern, mask, plan),
+    local: pattern.local.map(source => local_layout(source, mask)),
+    only_in: pattern.only_in.map(region => checked_region(region, plan)),
+    is_service: pattern.service,
+    mask,
+  }
+}
+
+fn checked_region(region: Str, plan: Plan) -> Region fails PlanProblem {
+  if not plan.regions.any(own => own.equals_no_case_ascii(region)) { fail :unlisted_region(region) }
+  Region.of(region) else fail :bad_region(region)
+}
+
+fn check_service(pattern: Pattern, mask: Mask, plan: Plan) fails PlanProblem {
+  source = pattern.digits
+  if pattern.only_in.is_empty() { fail :service_lacks_regions(source) }
+  if pattern.national is not none or pattern.local is not none { fail :service_has_form(source) }
+
+  // Such a number would start a call abroad, and it has no longer form to give way to.
+  if not plan.exit_prefix.is_empty() and mask.can_start_with(plan.exit_prefix) {
+    fail :service_starts_like_exit(source)
+  }
 }
 
 fn national_layout(pattern: Pattern, mask: Mask, plan: Plan) -> Layout fails PlanProblem {
+  if pattern.service { return mask.layout }
   prefixed = checked_mask(plan.domestic_prefix + pattern.digits)
   source = pattern.national else return prefixed.layout
   national = checked_mask(source)

@@ -39,7 +39,15 @@ pub data Pattern {
   national: Text? = none,
   // The last digits, if they're enough inside the area: "xxxx xxxx". The rest are the area code.
   local: Text? = none,
+  // The plan's regions that can dial these numbers. If it's empty, they can be dialed anywhere.
+  only_in: List<Text> = [],
+  // Whether they're dialed exactly as they stand, never after the domestic prefix or an area code.
+  service: Bool = false,
 }
+
+// A region that a number is limited to. Digits or signs in a note could be taken for something
+// else.
+pub type Region = Text where it.bytes.all(byte => byte.is_letter())
 
 pub data PlanError { country_code: Text, problem: PlanProblem }
 
@@ -54,6 +62,11 @@ pub type PlanProblem =
   | national_mismatch(Text)
   | national_lacks_prefix(Text)
   | local_mismatch(Text)
+  | unlisted_region(Text)
+  | bad_region(Text)
+  | service_lacks_regions(Text)
+  | service_has_form(Text)
+  | service_starts_like_exit(Text)
 
 PlanError is Shown {
   fn text(self) -> Text {
@@ -69,6 +82,13 @@ PlanError is Shown {
         "\"{source}\" must fit its pattern's digits, with or without the domestic prefix"
       :national_lacks_prefix(source) => "\"{source}\" must have the prefix, which is always dialed"
       :local_mismatch(source) => "\"{source}\" must fit its pattern's digits after an area code"
+      :unlisted_region(region) => "only_in has \"{region}\", which isn't one of its regions"
+      :bad_region(region) => "only_in has \"{region}\", which must be the letters A to Z alone"
+      :service_lacks_regions(source) => "the service pattern \"{source}\" needs regions in only_in"
+      :service_has_form(source) =>
+        "the service pattern \"{source}\" can't have a national or a local form"
+      :service_starts_like_exit(source) =>
+        "the service pattern \"{source}\" can start with the exit prefix"
     }
 
     "the plan for \"{@country_code}\" is wrong: {reason}"
