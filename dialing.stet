@@ -233,7 +233,8 @@ fn Plans.shortest_form(self, number: Number, reader: Location) -> (Form, Draft) 
   claim if result.0 != :international {
     @country_at(reader.region) is some(home)
       and forms.is_short_for(result.1.digits, number.digits, home, reader.area_code)
-      and forms.reaches_only(result.1.digits, number.digits, home, reader.area_code)
+      and (home.is_service(number.digits)
+        or forms.reaches_only(result.1.digits, number.digits, home, reader.area_code))
   }
 
   claim if @is_unmatched(number) {

@@ -172,6 +172,16 @@ pub fn Country.rule_for(self, digits: Str) -> read Rule? {
   @most_specific(digits, :whole)
 }
 
+// Whether these digits are a whole service number.
+pub fn Country.is_service(self, digits: Str) -> Bool {
+  claim result == (@rule_for(digits) is some(rule) and rule.is_service)
+
+  // The first test spares most numbers a search of all the patterns.
+  @rules.any(rule => rule.is_service and rule.mask.matches(digits))
+    and @rule_for(digits) is some(best)
+    and best.is_service
+}
+
 // Returns the rule for a number that may be unfinished: the one that matches it as it is, or else
 // the most specific so far of those that it could come to match.
 pub fn Country.likeliest_rule(self, digits: Str) -> read Rule? {

@@ -21,8 +21,10 @@ pub fn local(number: Number, home: Country, rule: read Rule?, area_code: Str) ->
   Draft().then("", digits, gaps)
 }
 
-// Returns none if dialing it would start a call abroad, or could reach someone else.
+// Returns none if dialing it would start a call abroad, or could reach someone else. A service
+// number never gives way, since its digits always reach it.
 pub fn national(number: Number, home: Country, rule: read Rule?, area_code: Str) -> Draft? {
+  if rule is some(own) and own.is_service { return Draft().then("", number.digits, own.national) }
   prefix: Digits = if rule?.shows_prefix() else true { home.domestic_prefix } else { "" }
   digits = prefix + number.digits
   if has_prefix(digits, home.exit_prefix) { return none }
@@ -30,10 +32,13 @@ pub fn national(number: Number, home: Country, rule: read Rule?, area_code: Str)
   Draft().then("", digits, rule?.national else [])
 }
 
-// Whether these are a way to dial a number from this area: after the domestic prefix, or if its
-// pattern allows, with no prefix or with no area code.
+// Whether these are a way to dial a number from this area: after the domestic prefix, unless it's a
+// service number, or if its pattern allows, with no prefix or with no area code.
 pub spec fn is_short_for(dialed: Str, number: Digits, home: Country, area_code: Str) -> Bool {
-  if dialed.bytes == home.domestic_prefix.bytes + number.bytes { return true }
+  if dialed.bytes == home.domestic_prefix.bytes + number.bytes and not home.is_service(number) {
+    return true
+  }
+
   rule = home.rule_for(number) else return false
   (dialed == number and not rule.shows_prefix())
     or (number.bytes == area_code.bytes + dialed.bytes
@@ -60,7 +65,7 @@ fn reaches_another(dialed: Str, intended: Number, home: Country, area_code: Str)
 
   if has_prefix(dialed, home.domestic_prefix) {
     rest = dialed[home.domestic_prefix.size..]
-    return rest != intended.digits and home.rule_for(rest) is not none
+    return rest != intended.digits and home.rule_for(rest) is some(rule) and not rule.is_service
   }
 
   neighbor = area_code + dialed

@@ -1,7 +1,7 @@
 // Numbers that are dialed exactly as they stand.
 
-import dialing { Pattern, PlanError, PlanProblem, Plans }
-import ../samples { limited_world, plan_nine, service }
+import dialing { Location, Number, Pattern, Plan, PlanError, PlanProblem, Plans }
+import ../samples { at, berlin, limited_world, plan_nine, service }
 
 test "a service pattern needs regions, and has no other form" {
   expect limited_world([service("999", [])]) fails PlanError {
@@ -40,4 +40,45 @@ test "a refusal's message names the region or the pattern" {
 
   error = PlanError { country_code: "44", problem }
   expect "{error}".contains(`"826"`)
+}
+
+test "in its regions, a service number is its own digits" {
+  (number, reader, text) = each(
+    (Number("1", "911"), at("US"), "911"),
+    (Number("1", "911"), Location { region: "CA", prefers_plus: true }, "911"),
+    (Number("61", "000"), at("AU"), "000"),
+    (Number("49", "116117"), berlin, "116 117"),
+    (Number("49", "116117", "12"), berlin, "116 117 Durchwahl 12"),
+  )
+
+  expect limited_world().format(number, reader) == text
+  expect limited_world().form(number, reader) == :national
+}
+
+test "a service number has no prefix even if its plan keeps one abroad" {
+  plans = Plans([Plan { ..plan_nine([service("1-12", ["ZZ"])]), keeps_prefix_abroad: true }])
+  expect plans.format(Number("9", "112"), at("ZZ")) == "1-12"
+}
+
+test "a local form gives way to a service number" {
+  expect limited_world().format(Number("49", "30116117"), berlin) == "030 116117"
+  expect limited_world().format(Number("49", "30216117"), berlin) == "216117"
+}
+
+test "a national form gives way to a service number, throughout the plan" {
+  plans = Plans([plan_nine([Pattern { digits: "1x" }, service("012", ["ZZ"])])])
+  expect plans.format(Number("9", "012"), at("ZZ")) == "012"
+  expect plans.format(Number("9", "12"), at(each("ZZ", "YY"))) == "+9 12"
+  expect limited_world().format(Number("61", "00"), at("AU")) == "0011 61 00"
+}
+
+test "nothing gives way to a service number after a prefix" {
+  plans = Plans([plan_nine([Pattern { digits: "0xxx", national: "xxxx" }, service("112", ["ZZ"])])])
+  expect plans.format(Number("9", "0112"), at("ZZ")) == "0112"
+}
+
+test "only the most specific pattern makes a service number" {
+  plans = Plans([plan_nine([service("1xx", ["ZZ"]), Pattern { digits: "12x" }])])
+  expect plans.format(Number("9", "112"), at("ZZ")) == "112"
+  expect plans.format(Number("9", "123"), at("ZZ")) == "0123"
 }
