@@ -7,11 +7,12 @@ pub module
 must only panic explicitly
 
 import unicode
-import ./core/country { Country }
+import ./core/country { Country, Rule }
 import ./core/entry { Entry, keeps_ending, without_separators }
 import ./core/forms
 import ./core/layout { Draft, Gap, Written, digits_in, laid_out, locates }
 import ./core/mask
+import ./core/note
 import ./core/number as numbers
 import ./core/plan as plans
 import ./core/reading { Route, check_plausible }
@@ -100,23 +101,31 @@ fn Plans.country_of(self, number: Number) -> read Country? {
   @countries.first_where(country => country.code == number.country_code)
 }
 
-// Writes a number the way that it's dialed from the reader's location.
+fn Plans.rule_of(self, number: Number) -> read Rule? {
+  from self
+
+  @country_of(number)?.rule_for(number.digits)
+}
+
+// Writes a number the way that it's dialed from the reader's location. If it can't be dialed from
+// there, a note says where it can.
 pub fn Plans.format(self, number: Number, reader: Location) -> Text {
   claim digits_in(result) == @dialed(number, reader, @form(number, reader)) + number.extension.bytes
 
   // The number is grouped by its own pattern, and the reader's label sets any extension apart.
   claim result.bytes
     == @shown(number, reader, @form(number, reader))
-      + if number.extension.is_empty() {
+      + (if number.extension.is_empty() {
         []
       } else {
         @label_for(reader).bytes + number.extension.bytes
-      }
+      })
+      + @note_for(number, reader)
 
   // A number that matches no pattern has its digits side by side.
   claim if @is_unmatched(number) { result.contains(number.digits) }
 
-  (_, draft) = @shortest_form(number, reader)
+  (form, draft) = @shortest_form(number, reader)
   label: Gap = @country_at(reader.region)?.extension_label else plans.default_extension_label
   whole = draft.then(label, number.extension)
   written = whole.write()
@@ -124,7 +133,26 @@ pub fn Plans.format(self, number: Number, reader: Location) -> Text {
   prove written.text.bytes == whole.spelling()
   prove if @is_unmatched(number) { written.text.contains(number.digits) }
 
+  if form == :restricted and @rule_of(number) is some(rule) {
+    return written.text + note.write(rule.only_in)
+  }
+
   written.text
+}
+
+// Whether the number's pattern lists regions, and the reader is in none of them.
+spec fn Plans.is_out_of_reach(self, number: Number, reader: Location) -> Bool {
+  @rule_of(number) is some(rule)
+    and rule.only_in.size > 0
+    and every region in rule.only_in { not region.equals_no_case_ascii(reader.region) }
+}
+
+spec fn Plans.note_for(self, number: Number, reader: Location) -> [u8] {
+  if @is_out_of_reach(number, reader) and @rule_of(number) is some(rule) {
+    note.write(rule.only_in).bytes
+  } else {
+    []
+  }
 }
 
 spec fn Plans.is_unmatched(self, number: Number) -> Bool {
@@ -136,49 +164,58 @@ spec fn Plans.is_unmatched(self, number: Number) -> Bool {
 // The digits that each form must have: the subscriber's own, after nothing but the form's prefixes.
 // The local form leaves out the reader's own area code.
 spec fn Plans.dialed(self, number: Number, reader: Location, form: Form) -> [u8] {
-  own = number.digits.bytes
   match form {
-    :local => own.last_items(own.size - reader.area_code.size)
-    :national => if @country_at(reader.region) is some(home)
-        and (home.rule_for(number.digits)?.shows_prefix() else true) {
-      home.domestic_prefix.bytes + own
-    } else {
-      own
-    }
-    :international => {
-      start = @exit_prefix_for(reader).bytes + number.country_code.bytes
-      if @country_of(number) is some(country) and country.keeps_prefix_abroad {
-        start + country.domestic_prefix.bytes + own
-      } else {
-        start + own
-      }
-    }
+    :local => number.digits.bytes.last_items(number.digits.size - reader.area_code.size)
+    :national => @dialed_at_home(number)
+    :international => @dialed_abroad(number, @exit_prefix_for(reader))
+    :restricted if @has_national_form(number) => @dialed_at_home(number)
+    :restricted => @dialed_abroad(number, [])
   }
+}
+
+spec fn Plans.dialed_at_home(self, number: Number) -> [u8] {
+  if @country_of(number) is some(home) and (@rule_of(number)?.shows_prefix() else true) {
+    home.domestic_prefix.bytes + number.digits.bytes
+  } else {
+    number.digits.bytes
+  }
+}
+
+spec fn Plans.dialed_abroad(self, number: Number, exit: [u8]) -> [u8] {
+  exit + number.country_code.bytes + @prefix_abroad(number) + number.digits.bytes
+}
+
+spec fn Plans.prefix_abroad(self, number: Number) -> [u8] {
+  if @country_of(number) is some(own) and own.keeps_prefix_abroad {
+    own.domestic_prefix.bytes
+  } else {
+    []
+  }
+}
+
+spec fn Plans.has_national_form(self, number: Number) -> Bool {
+  @country_of(number) is some(home)
+    and forms.national(number, home, @rule_of(number), "") is not none
 }
 
 // The text of each form, with the separators of the most specific pattern that matches.
 spec fn Plans.shown(self, number: Number, reader: Location, form: Form) -> [u8] {
-  country = @country_of(number)
-  rule = country?.rule_for(number.digits)
+  rule = @rule_of(number)
   match form {
     :local => laid_out(@dialed(number, reader, form), rule?.local else [])
-    :national => laid_out(@dialed(number, reader, form), rule?.national else [])
-    :international => {
-      exit = @exit_prefix_for(reader).bytes
-      start = if exit.is_empty() { "+".bytes } else { exit + " ".bytes }
-      kept = if country is some(own) and own.keeps_prefix_abroad {
-        own.domestic_prefix.bytes
-      } else {
-        []
-      }
-
-      start
-        + number.country_code.bytes
-        + " ".bytes
-        + kept
-        + laid_out(number.digits, rule?.mask.layout else [])
-    }
+    :international => @shown_abroad(number, @exit_prefix_for(reader))
+    :restricted if not @has_national_form(number) => @shown_abroad(number, [])
+    :national | :restricted => laid_out(@dialed_at_home(number), rule?.national else [])
   }
+}
+
+spec fn Plans.shown_abroad(self, number: Number, exit: [u8]) -> [u8] {
+  start = if exit.is_empty() { "+".bytes } else { exit + " ".bytes }
+  start
+    + number.country_code.bytes
+    + " ".bytes
+    + @prefix_abroad(number)
+    + laid_out(number.digits, @rule_of(number)?.mask.layout else [])
 }
 
 spec fn Plans.label_for(self, reader: Location) -> Gap {
@@ -193,8 +230,10 @@ spec fn Plans.label_for(self, reader: Location) -> Gap {
 
 // Returns the form that `format` uses.
 pub fn Plans.form(self, number: Number, reader: Location) -> Form {
+  claim (result == :restricted) == @is_out_of_reach(number, reader)
+
   // A short form is only for a reader whom it connects to the number.
-  claim result == :international or @country_at(reader.region)?.code == number.country_code
+  claim if result.is_short() { @country_at(reader.region)?.code == number.country_code }
   claim if result == :local {
     not reader.area_code.is_empty() and number.digits.starts_with(reader.area_code)
   }
@@ -207,7 +246,7 @@ pub fn Plans.form(self, number: Number, reader: Location) -> Form {
   }
 
   // A short form never starts a call abroad, and a local one never starts a national call.
-  claim if result != :international and @country_at(reader.region) is some(home) {
+  claim if result.is_short() and @country_at(reader.region) is some(home) {
     dialed = @dialed(number, reader, result)
     (home.exit_prefix.is_empty() or not dialed.starts_with(home.exit_prefix))
       and (result == :national
@@ -220,7 +259,7 @@ pub fn Plans.form(self, number: Number, reader: Location) -> Form {
 
 // No reader is given the same digits as the short form of two different numbers.
 pub proof fn short_forms_differ(world: Plans, a: Number, b: Number, reader: Location) {
-  require world.form(a, reader) != :international, world.form(b, reader) != :international
+  require world.form(a, reader).is_short(), world.form(b, reader).is_short()
   require a.country_code != b.country_code or a.digits != b.digits
 
   claim world.dialed(a, reader, world.form(a, reader))
@@ -230,7 +269,7 @@ pub proof fn short_forms_differ(world: Plans, a: Number, b: Number, reader: Loca
 fn Plans.shortest_form(self, number: Number, reader: Location) -> (Form, Draft) {
   claim result.1.digits.bytes == @dialed(number, reader, result.0)
   claim result.1.spelling() == @shown(number, reader, result.0)
-  claim if result.0 != :international {
+  claim if result.0.is_short() {
     @country_at(reader.region) is some(home)
       and forms.is_short_for(result.1.digits, number.digits, home, reader.area_code)
       and (home.is_service(number.digits)
@@ -242,14 +281,19 @@ fn Plans.shortest_form(self, number: Number, reader: Location) -> (Form, Draft) 
       and result.1.is_ungrouped(result.1.digits.size - number.digits.size, result.1.digits.size)
   }
 
-  if @country_at(reader.region) is some(home) and home.code == number.country_code {
-    rule = home.rule_for(number.digits)
+  country = @country_of(number)
+  rule = country?.rule_for(number.digits)
+  if country is some(home) and rule is some(own) and own.excludes(reader.region) {
+    return (:restricted, forms.restricted(number, home, rule))
+  }
+
+  if country is some(home) and home.has_region(reader.region) {
     area_code = reader.area_code
     if forms.local(number, home, rule, area_code) is some(draft) { return (:local, draft) }
     if forms.national(number, home, rule, area_code) is some(draft) { return (:national, draft) }
   }
 
-  (:international, forms.international(number, @country_of(number), @exit_prefix_for(reader)))
+  (:international, forms.international(number, country, rule, @exit_prefix_for(reader)))
 }
 
 // It's empty if the reader is shown "+".

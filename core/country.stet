@@ -137,6 +137,11 @@ fn local_layout(source: Str, mask: Mask) -> Layout fails PlanProblem {
 // Whether the national form has the domestic prefix.
 pub fn Rule.shows_prefix(self) -> Bool { @national.size > @mask.layout.size }
 
+// Whether its numbers are limited to regions other than this one.
+pub fn Rule.excludes(self, region: Str) -> Bool {
+  not @only_in.is_empty() and not @only_in.any(own => own.equals_no_case_ascii(region))
+}
+
 // Returns the local form's layout, if what it leaves out is as long as this area code.
 pub fn Rule.local_after(self, area_code: Str) -> [Gap]? {
   from self

@@ -1,11 +1,14 @@
-// The three ways to dial a number.
+// The ways to write a number.
 
 import ./country { Country, Rule }
 import ./layout { Digits, Draft, Gap, laid_out }
 import ./number { Number }
 
-// How much of a number the reader has to dial.
-pub type Form = local | national | international
+// How much of a number the reader has to dial. It's restricted if they can't dial it from where
+// they are.
+pub type Form = local | national | international | restricted
+
+pub spec fn Form.is_short(self) -> Bool { self is :local | :national }
 
 // Returns none if the number can't be reached that way from this area.
 pub fn local(number: Number, home: Country, rule: read Rule?, area_code: Str) -> Draft? {
@@ -77,10 +80,20 @@ pub fn has_prefix(digits: Str, prefix: Str) -> Bool {
   not prefix.is_empty() and digits.starts_with(prefix)
 }
 
-pub fn international(number: Number, country: read Country?, exit_prefix: Digits) -> Draft {
+// The number as it's written in its own regions, for a reader who has no area code and prefers "+".
+pub fn restricted(number: Number, home: Country, rule: read Rule?) -> Draft {
+  national(number, home, rule, "") else international(number, home, rule, "")
+}
+
+pub fn international(
+  number: Number,
+  country: read Country?,
+  rule: read Rule?,
+  exit_prefix: Digits,
+) -> Draft {
   start = leaving(exit_prefix, number.country_code)
   known = country else return start.then(" ", number.digits)
-  gaps = known.rule_for(number.digits)?.mask.layout else []
+  gaps = rule?.mask.layout else []
   prefix: Digits = if known.keeps_prefix_abroad { known.domestic_prefix } else { "" }
   after_code(start, prefix, number.digits, gaps)
 }

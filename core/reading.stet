@@ -3,7 +3,7 @@
 
 import ./country { Country }
 import ./entry { Entry }
-import ./forms { Form, after_code, has_prefix, leaving }
+import ./forms { after_code, has_prefix, leaving }
 import ./layout { Digits, Draft, unbracketed }
 import ./number { NumberError }
 
@@ -21,9 +21,12 @@ pub data Call {
   is_bracketed: Bool = false,
 }
 
+// The forms that can be dialed. A restricted one is read as one of these.
+pub type Reach = local | national | international
+
 // One way to understand the digits after any country code.
 pub data Reading {
-  form: Form,
+  form: Reach,
   // The domestic prefix, if the digits start with it.
   prefix: Digits = "",
   // The reader's area code, if the digits leave it out.
@@ -101,7 +104,7 @@ fn abroad(country: Country, digits: Digits, is_prefix_bracketed: Bool) -> List<R
   if country.likeliest_rule(prefixed.prefix) is none { [whole, prefixed] } else { [whole] }
 }
 
-fn with_prefix(form: Form, country: Country, digits: Digits) -> Reading? {
+fn with_prefix(form: Reach, country: Country, digits: Digits) -> Reading? {
   prefix = country.domestic_prefix
   if has_prefix(digits, prefix) {
     Reading { form, prefix, rest: digits[prefix.size..] }
