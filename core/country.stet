@@ -171,10 +171,12 @@ pub fn Country.rule_for(self, digits: Str) -> read Rule? {
   }
 
   claim if result is some(best) {
-    any at, rule in @rules { rule == best and @leads(at, @rules.size, digits, :whole) }
+    any at, rule in @rules {
+      rule == best and @leads(at, @rules.size, digits, :whole, :all)
+    }
   }
 
-  @most_specific(digits, :whole)
+  @most_specific(digits, :whole, :all)
 }
 
 // Whether these digits are a whole service number.
@@ -189,13 +191,15 @@ pub fn Country.is_service(self, digits: Str) -> Bool {
 
 // Returns the rule for a number that may be unfinished: the one that matches it as it is, or else
 // the most specific so far of those that it could come to match.
-pub fn Country.likeliest_rule(self, digits: Str) -> read Rule? {
+pub fn Country.likeliest_rule(self, digits: Str, among: Among = :all) -> read Rule? {
   from self
 
-  claim if @rule_for(digits) is some(whole) { result == whole }
-  claim (result is none) == every rule in @rules { not rule.mask.allows_at(0, digits) }
+  claim if among == :all and @rule_for(digits) is some(whole) { result == whole }
+  claim if result is some(rule) { rule.counts(among) }
+  claim (result is none)
+    == every rule in @rules { not (rule.counts(among) and rule.mask.allows_at(0, digits)) }
 
-  @rule_for(digits) else @most_specific(digits, :start)
+  @most_specific(digits, :whole, among) else @most_specific(digits, :start, among)
 }
 
 // Whether some pattern's numbers can start with these digits, in brackets of their own.
@@ -205,10 +209,16 @@ pub fn Country.brackets_start(self, digits: Str) -> Bool {
   )
 }
 
+// Which patterns to look at. An ordinary one is any but a service pattern.
+pub type Among = all | ordinary
+
+pub fn Rule.counts(self, among: Among) -> Bool { among == :all or not @is_service }
+
 // How much of a number some digits are.
 type Extent = whole | start
 
-fn Rule.fits(self, digits: Str, extent: Extent) -> Bool {
+fn Rule.fits(self, digits: Str, extent: Extent, among: Among) -> Bool {
+  if not @counts(among) { return false }
   match extent {
     :whole => @mask.matches(digits)
     :start => @mask.can_start_with(digits)
@@ -217,11 +227,18 @@ fn Rule.fits(self, digits: Str, extent: Extent) -> Bool {
 
 // Whether, of the first `count` rules that fit, the leader outranks those before it, and none after
 // it outranks the leader.
-spec fn Country.leads(self, leader: Int, count: Int, digits: Str, extent: Extent) -> Bool {
+spec fn Country.leads(
+  self,
+  leader: Int,
+  count: Int,
+  digits: Str,
+  extent: Extent,
+  among: Among,
+) -> Bool {
   0 <= leader < count <= @rules.size
-    and @rules[leader].fits(digits, extent)
+    and @rules[leader].fits(digits, extent, among)
     and every i in 0..count {
-      if @rules[i].fits(digits, extent) {
+      if @rules[i].fits(digits, extent, among) {
         if i < leader {
           @rules[leader].mask.outranks(@rules[i].mask, digits.size)
         } else {
@@ -232,7 +249,7 @@ spec fn Country.leads(self, leader: Int, count: Int, digits: Str, extent: Extent
 }
 
 // Returns the most specific of the rules that fit. The first wins a tie.
-fn Country.most_specific(self, digits: Str, extent: Extent) -> read Rule? {
+fn Country.most_specific(self, digits: Str, extent: Extent, among: Among) -> read Rule? {
   from self
 
   size = digits.size
@@ -240,12 +257,12 @@ fn Country.most_specific(self, digits: Str, extent: Extent) -> read Rule? {
   for at, rule in @rules {
     // The leader is the narrowest fit so far.
     invariant if best is some(leader) {
-      @leads(leader, at, digits, extent)
+      @leads(leader, at, digits, extent, among)
     } else {
-      every i in 0..at { not @rules[i].fits(digits, extent) }
+      every i in 0..at { not @rules[i].fits(digits, extent, among) }
     }
 
-    if not rule.fits(digits, extent) { continue }
+    if not rule.fits(digits, extent, among) { continue }
     if best is some(leader) and not rule.mask.is_narrower(@rules[leader].mask, size) { continue }
     best = at
   }

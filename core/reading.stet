@@ -1,7 +1,7 @@
 // Works out which of the digits that someone dials are prefixes, and which are the subscriber's.
 // Where a subscriber's number can start like a prefix, there's more than one answer.
 
-import ./country { Country }
+import ./country { Among, Country, Rule }
 import ./entry { Entry }
 import ./forms { after_code, has_prefix, leaving }
 import ./layout { Digits, Draft, unbracketed }
@@ -83,6 +83,7 @@ fn route_abroad(entry: Entry, countries: [Country], exit_prefix: Digits) -> Rout
 // Returns the ways to read digits that are dialed inside a country, likeliest first.
 fn at_home(home: Country, area_code: Str, digits: Digits) -> List<Reading> {
   whole = Reading { form: :national, rest: digits }
+  if home.is_service(digits) { return [whole] }
   if with_prefix(:national, home, digits) is some(prefixed) { return [prefixed, whole] }
   area = Digits.of(area_code) else return [whole]
   [Reading { form: :local, area_code: area, rest: digits }, whole]
@@ -115,9 +116,26 @@ fn with_prefix(form: Reach, country: Country, digits: Digits) -> Reading? {
 
 fn Reading.subscriber(self) -> Digits { @area_code + @rest }
 
+// With no country code, a service number never follows the domestic prefix or an area code.
+fn Reading.among(self) -> Among {
+  if @form == :international or (@prefix.is_empty() and @area_code.is_empty()) {
+    :all
+  } else {
+    :ordinary
+  }
+}
+
+// Returns the rule of the whole number that this is, if it's one.
+fn Reading.rule(self, country: Country) -> read Rule? {
+  from country
+
+  rule = try country.rule_for(@subscriber())
+  if rule.counts(@among()) { rule } else { none }
+}
+
 // Whether this is a whole number, with all that has to be dialed to reach it.
 fn Reading.is_dialable(self, country: Country) -> Bool {
-  rule = country.rule_for(@subscriber()) else return false
+  rule = @rule(country) else return false
   match @form {
     :local => rule.local_after(@area_code) is not none
     :national => not @prefix.is_empty() or not rule.shows_prefix()
@@ -130,7 +148,7 @@ fn Reading.is_dialable(self, country: Country) -> Bool {
 // says.
 fn Reading.only_lacks_prefix(self, country: Country, first_break: Size?) -> Bool {
   if @form != :national { return false }
-  rule = country.rule_for(@rest) else return false
+  rule = @rule(country) else return false
   at = first_break else return true
   not has_prefix(@rest, country.domestic_prefix)
     or rule.mask.layout.get(at) is some(gap) and not gap.is_empty()
@@ -190,7 +208,7 @@ fn Call.grouped(self) -> Draft {
 fn Reading.grouped(self, country: Country, start: Draft, is_bracketed: Bool) -> Draft? {
   claim if result is some(draft) { draft.digits.size == start.digits.size + @size() }
 
-  rule = try country.likeliest_rule(@subscriber())
+  rule = try country.likeliest_rule(@subscriber(), @among())
   match @form {
     :local => start.then("", @rest, try rule.local_after(@area_code))
     // A layout that has room for the prefix would put every other digit in the wrong place.

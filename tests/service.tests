@@ -1,7 +1,7 @@
 // Numbers that are dialed exactly as they stand.
 
 import dialing { Location, Number, Pattern, Plan, PlanError, PlanProblem, Plans }
-import ../samples { at, berlin, limited_world, plan_nine, service }
+import ../samples { at, berlin, field_after, limited_world, plan_nine, service }
 
 test "a service pattern needs regions, and has no other form" {
   expect limited_world([service("999", [])]) fails PlanError {
@@ -81,4 +81,46 @@ test "only the most specific pattern makes a service number" {
   plans = Plans([plan_nine([service("1xx", ["ZZ"]), Pattern { digits: "12x" }])])
   expect plans.format(Number("9", "112"), at("ZZ")) == "112"
   expect plans.format(Number("9", "123"), at("ZZ")) == "0123"
+}
+
+test "a service number is read ahead of a local or a prefixed one" {
+  expect limited_world().parse("000", at("AU")) == Number("61", "000")
+  expect limited_world().parse("116 117", at("GB")) == Number("44", "116117")
+  expect limited_world().parse("116117", berlin) == Number("49", "116117")
+  expect limited_world().parse("030 116117", berlin) == Number("49", "30116117")
+
+  plans = Plans([plan_nine([Pattern { digits: "1-x" }, service("0 12", ["ZZ"])])])
+  writer = at(each("ZZ", "YY"))
+  expect plans.parse("012 x3", writer) == Number("9", "012", "3")
+  expect plans.format_partial("012", writer).text == "0 12"
+}
+
+test "a prefix is never dropped to leave a service number" {
+  expect limited_world().parse(each("0116 123", "0116123"), at("GB")) fails :unrecognized
+  expect limited_world().parse("1 911", at("US")) fails :unrecognized
+
+  // That holds even if a wider pattern matches too.
+  plans = Plans([plan_nine([Pattern { digits: "1xx" }, service("112", ["ZZ"])])])
+  expect plans.parse("0112", at(each("ZZ", "YY"))) fails :unrecognized
+}
+
+expect limited_world().parse("911") fails :no_country_code
+
+test "a field groups a service number by its pattern, but not after a prefix" {
+  (keys, reader, text) = each(
+    ("116117", berlin, "116 117"),
+    ("1161178", berlin, "1161178"),
+    ("0116123", at("GB"), "0116 123"),
+    ("0116117", berlin, "0116117"),
+    ("01161", berlin, "01161"),
+    ("1161", at("DE"), "116 1"),
+  )
+
+  expect limited_world().format_partial(keys, reader).text == text
+  expect field_after(limited_world(), keys, reader) == text
+}
+
+test "a service pattern that starts like the area code doesn't ungroup a local number" {
+  plans = limited_world([Pattern { digits: "116 xxx xxxx", local: "xx xxxxx" }])
+  expect plans.format_partial("496", Location { region: "GB", area_code: "116" }).text == "49 6"
 }
