@@ -362,10 +362,13 @@ pub fn Plans.parse(self, text: Str, writer: Location = Location {}) -> Number fa
     any rule in own.rules { result.digits.size <= rule.mask.layout.size }
   }
 
-  // And it starts with the domestic prefix only if one of them can.
+  // And it starts with the domestic prefix only if one of them can. A service pattern counts only
+  // for a service number.
   claim if succeeds and @country_of(result) is some(own) and not own.rules.is_empty() {
-    not result.digits.starts_with(own.domestic_prefix)
-      or any rule in own.rules { rule.mask.allows_at(0, own.domestic_prefix) }
+    not result.digits.starts_with(own.domestic_prefix) or any rule in own.rules {
+      rule.mask.allows_at(0, own.domestic_prefix)
+        and (not rule.is_service or own.is_service(result.digits))
+    }
   }
 
   entry = Entry(text)

@@ -203,9 +203,9 @@ pub fn Country.likeliest_rule(self, digits: Str, among: Among = :all) -> read Ru
 }
 
 // Whether some pattern's numbers can start with these digits, in brackets of their own.
-pub fn Country.brackets_start(self, digits: Str) -> Bool {
+pub fn Country.brackets_start(self, digits: Str, among: Among) -> Bool {
   @rules.any(
-    rule => rule.mask.can_start_with(digits) and has_brackets(rule.mask.layout, 0, digits.size)
+    rule => rule.fits(digits, :start, among) and has_brackets(rule.mask.layout, 0, digits.size)
   )
 }
 

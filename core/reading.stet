@@ -94,15 +94,26 @@ fn abroad(country: Country, digits: Digits, is_prefix_bracketed: Bool) -> List<R
   whole = Reading { form: :international, rest: digits }
   prefixed = with_prefix(:international, country, digits) else return [whole]
   if country.keeps_prefix_abroad { return [prefixed] }
+  rivals = prefix_rivals(country, digits)
   if is_prefix_bracketed {
     // Brackets that a pattern could have put there say nothing about a prefix. It may be one that
     // only matched before the number was edited.
-    return if country.brackets_start(prefixed.prefix) { [whole, prefixed] } else { [prefixed] }
+    return if country.brackets_start(prefixed.prefix, rivals) {
+      [whole, prefixed]
+    } else {
+      [prefixed]
+    }
   }
 
   // People often leave the prefix in. But if a subscriber's number can start that way, taking it
   // for a prefix could lose one of their digits.
-  if country.likeliest_rule(prefixed.prefix) is none { [whole, prefixed] } else { [whole] }
+  if country.likeliest_rule(prefixed.prefix, rivals) is none { [whole, prefixed] } else { [whole] }
+}
+
+// Which patterns could show that these digits only start like the domestic prefix. That 000 is a
+// service number says nothing about the 0 in "+61 02 9876 5432".
+fn prefix_rivals(country: Country, digits: Str) -> Among {
+  if country.is_service(digits) { :all } else { :ordinary }
 }
 
 fn with_prefix(form: Reach, country: Country, digits: Digits) -> Reading? {
@@ -172,7 +183,11 @@ pub fn check_plausible(country: Country, digits: Digits) fails NumberError {
 
   if country.rules.is_empty() { return }
   prefix = country.domestic_prefix
-  if has_prefix(digits, prefix) and country.likeliest_rule(prefix) is none { fail :stray_prefix }
+  if has_prefix(digits, prefix)
+      and country.likeliest_rule(prefix, prefix_rivals(country, digits)) is none {
+    fail :stray_prefix
+  }
+
   if country.rules.all(rule => digits.size > rule.mask.layout.size) { fail :too_many_digits }
 }
 

@@ -1,7 +1,7 @@
 // Numbers that are dialed exactly as they stand.
 
 import dialing { Location, Number, Pattern, Plan, PlanError, PlanProblem, Plans }
-import ../samples { at, berlin, field_after, limited_world, plan_nine, service }
+import ../samples { anywhere, at, berlin, field_after, limited_world, plan_nine, service }
 
 test "a service pattern needs regions, and has no other form" {
   expect limited_world([service("999", [])]) fails PlanError {
@@ -123,4 +123,31 @@ test "a field groups a service number by its pattern, but not after a prefix" {
 test "a service pattern that starts like the area code doesn't ungroup a local number" {
   plans = limited_world([Pattern { digits: "116 xxx xxxx", local: "xx xxxxx" }])
   expect plans.format_partial("496", Location { region: "GB", area_code: "116" }).text == "49 6"
+}
+
+test "a stored form still reads back" {
+  expect limited_world().parse("+1 911") == Number("1", "911")
+  expect limited_world().parse("+44 800 123 4567") == Number("44", "8001234567")
+  expect limited_world().parse("+61 000") == Number("61", "000")
+
+  plans = Plans([Plan { ..plan_nine([service("012", ["ZZ"])]), keeps_prefix_abroad: true }])
+  expect plans.parse("+9 0012") == Number("9", "012")
+}
+
+test "after a country code, a prefix is dropped from a service number as from any other" {
+  expect limited_world().parse("+1 1 911") == Number("1", "911")
+  expect limited_world().parse(each("+61 (0)000", "+61 0000")) == Number("61", "000")
+}
+
+test "a service pattern doesn't let another number keep a stray prefix" {
+  expect limited_world().parse("+61 02 9876 5432") == Number("61", "298765432")
+  expect limited_world().parse(each("+61 02 9876 543", "+61 00", "+61 (0)00")) fails :stray_prefix
+  expect field_after(limited_world(), "+610298765432", anywhere) == "+61 0 2 9876 5432"
+  expect field_after(limited_world(), "+61000", anywhere) == "+61 000"
+}
+
+test "a service pattern's brackets count only for a service number" {
+  plans = Plans([plan_nine([Pattern { digits: "2 xxxx" }, service("(0)12", ["ZZ"])])])
+  expect plans.parse("+9 (0)12") == Number("9", "012")
+  expect plans.parse("+9 (0)345") == Number("9", "345")
 }
