@@ -37,4 +37,4 @@
 - After a country code, `parse` accepts a number that matches no pattern, with two exceptions if its plan has patterns. It refuses one that starts with the domestic prefix if no pattern can, and otherwise one that's longer than every pattern, with its optional digits. A dropped prefix and the extension don't count.
 - After a country code, service patterns count as starting like the domestic prefix only for a service number. Whether to drop a prefix goes by all the digits there, and whether to refuse a stray one goes by those that are left. So with the service number 000, "+61 0000" is read as it, and "+61 (0)00" is refused.
 - `parse` reads an extension after "x", "ext", "extension", ";ext=", "#", "," or any plan's label.
-- Text that ends with a note is read as if it were written in the plan that lists all the note's regions, with no area code. A note needs its round brackets, commas between its regions and a space before "only", and can't hold a digit. Its case, other spaces in it and separators around it don't matter.
+- Text that ends with a note is read as if it were written in the plan that lists all the note's regions, with no area code. A note needs its round brackets, commas between its regions and a space before "only". Its case, other spaces in it and separators around it don't matter.

@@ -90,6 +90,12 @@ fn Plans.country_at(self, region: Str) -> read Country? {
   @countries.first_where(country => country.has_region(region))
 }
 
+fn Plans.country_listing(self, regions: [Str]) -> read Country? {
+  from self
+
+  @countries.first_where(country => regions.all(region => country.has_region(region)))
+}
+
 fn Plans.country_of(self, number: Number) -> read Country? {
   from self
 
@@ -336,7 +342,8 @@ pub fn Plans.format_partial(self, typed: Str, reader: Location, cursor: Size? = 
   claim every i, at in result.positions { (at < result.cursor) == (i < count) }
 
   entry = Entry(typed)
-  shown = entry.regrouped(@route(entry, reader).grouped().layout)
+  route = Route(entry, @countries, @country_at(reader.region), reader.area_code)
+  shown = entry.regrouped(route.grouped().layout)
   Written { text, positions } = shown.write()
   prove every at, gap in entry.gaps {
     if at > 0 and mask.is_mark(gap) { text.bytes.ends_with(entry.spelling_from(at)) }
@@ -355,7 +362,8 @@ pub fn Plans.format_partial(self, typed: Str, reader: Location, cursor: Size? = 
   Partial { text, cursor: shown.offset_after(passed, positions), positions }
 }
 
-// Reads a finished number, as `format` writes it or as someone at `writer` would type it.
+// Reads a finished number, as `format` writes it or as someone at `writer` would type it. A note at
+// the end, such as "(GB only)", takes the place of `writer`.
 pub fn Plans.parse(self, text: Str, writer: Location = Location {}) -> Number fails NumberError {
   // If the number's plan has patterns, one of them has room for all its digits.
   claim if succeeds and @country_of(result) is some(own) and not own.rules.is_empty() {
@@ -371,11 +379,20 @@ pub fn Plans.parse(self, text: Str, writer: Location = Location {}) -> Number fa
     }
   }
 
+  if note.cut(text) is some(noted) and @country_listing(noted.regions) is some(home) {
+    return @parse_in(noted.before, home, "")
+  }
+
+  @parse_in(text, @country_at(writer.region), writer.area_code)
+}
+
+fn Plans.parse_in(self, text: Str, home: read Country?, area_code: Str) -> Number
+    fails NumberError {
   entry = Entry(text)
   extension = @extension_in(entry) else fail :not_digits
   if entry.digits.is_empty() { fail :no_digits }
 
-  match @route(entry, writer) {
+  match Route(entry, @countries, home, area_code) {
     :known(call) => {
       digits = call.subscriber(entry.first_break()) else fail :unrecognized
       check_plausible(call.country, digits)
@@ -404,10 +421,4 @@ fn Plans.extension_in(self, entry: Entry) -> Digits? {
   is_one_run = entry.gaps[at + 1..entry.digits.size].all(gap => gap.is_blank())
   is_last = not mask.is_mark(entry.gaps[entry.digits.size])
   if is_one_run and is_last { entry.digits[at..] } else { none }
-}
-
-fn Plans.route(self, entry: Entry, reader: Location) -> Route {
-  from self
-
-  Route(entry, @countries, @country_at(reader.region), reader.area_code)
 }

@@ -1,5 +1,21 @@
 // The note that says where a number can be dialed, such as " (US, CA only)".
 
+import unicode
+import ./mask { is_mark }
 import ./plan { Region }
 
 pub fn write(regions: [Region]) -> Text { " (" + regions.join(", ") + " only)" }
+
+// A text that ends with a note. Its regions may be any words.
+pub data Noted { before: Str, regions: List<Str> }
+
+// Returns none unless the text ends with a note, apart from separators.
+pub fn cut(text: Str) -> Noted? {
+  (before, opened) = text.cut_last('(')
+  (words, after) = (try opened).cut(')')
+  if is_mark(try after) { return none }
+
+  (listed, last_word) = unicode.split_suffix_where(unicode.trim(words), char => not char.is_space())
+  if not last_word.equals_no_case_ascii("only") { return none }
+  Noted { before, regions: listed.split(',').map(region => unicode.trim(region)) }
+}

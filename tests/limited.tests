@@ -2,7 +2,7 @@
 
 import dialing { Form, Location, Number, Pattern, Plan, PlanError, Plans }
 import json
-import ../samples { anywhere, at, limited_world, plan_nine }
+import ../samples { anywhere, at, berlin, limited_world, plan_nine }
 
 test "a number can only be limited to its plan's regions, in either case" {
   region: Text = each("US", "G", "GB ", "")
@@ -68,4 +68,58 @@ test "a plan's JSON can have limited numbers and service numbers" {
   plans = Plans([json.decode_strict<Plan>(source)])
   expect plans.format(Number("9", "123"), anywhere) == "0123 (ZZ only)"
   expect plans.format(Number("9", "112"), anywhere) == "112 (YY only)"
+}
+
+test "a note says which plan a text is read in, wherever the writer is" {
+  (text, number) = each(
+    ("0800 123 4567 Durchwahl 12 (GB only)", Number("44", "8001234567", "12")),
+    ("+44 01 234 (GB only)", Number("44", "01234")),
+    ("116 117 (DE only)", Number("49", "116117")),
+    ("911 (us, ca ONLY)", Number("1", "911")),
+    // The number needn't be limited, or even be in that plan.
+    ("0116 496 0123 (GB only)", Number("44", "1164960123")),
+    ("0011 1 406 555 0123 (AU only)", Number("1", "4065550123")),
+  )
+
+  expect limited_world().parse(text, each(anywhere, at("US"), at("GB"), berlin)) == number
+}
+
+test "a text with a note has no area code" {
+  expect limited_world().parse("216117 (DE only)", berlin) fails :unrecognized
+}
+
+test "spaces in a note and separators around it don't matter" {
+  ending =
+    each("(US,CA only)", " ( CA ,\u{a0}US\u{a0}only ) ", " - (CA only).", " (US only)\u{202c}")
+  expect limited_world().parse("911{ending}") == Number("1", "911")
+}
+
+test "a note's bracket doesn't close a prefix's" {
+  expect limited_world().parse("+61 (0 (AU only)") fails :stray_prefix
+}
+
+test "other words are refused" {
+  text = each(
+    "911 (US, GB only)",
+    "911 (weekdays only)",
+    "911 (only)",
+    "911 (US)",
+    "911 (USonly)",
+    "911 (US, only)",
+    "911 (US CA only)",
+    "911 US only",
+    "911 (US only",
+    "911 (US only) (US only)",
+    "911 (US only) x12",
+    "911 (US only) 2",
+    "911 x (US only)",
+    "(US only) 911",
+  )
+
+  expect limited_world().parse(text, at("US")) fails :not_digits
+}
+
+test "a field doesn't act on a note" {
+  expect limited_world().format_partial("116117 (DE only)", anywhere).text == "116117 (DE only)"
+  expect limited_world().format_partial("4065 (GB only)", at("US")).text == "(406) 5 (GB only)"
 }
