@@ -40,6 +40,14 @@ table Label | written: Str {
 
 type Few = Int where 0 <= it <= 2
 
+// Every number can be dialed in ZZ, and only some in its plan's other region, XX.
+table Limit    | regions: Str | is_service: Bool {
+  home         | "ZZ"         | false
+  both         | "xx, zz"     | false
+  home_service | "ZZ"         | true
+  both_service | "xx, zz"     | true
+}
+
 data Shape {
   area: Place,
   rest: [Place; 2],
@@ -47,13 +55,14 @@ data Shape {
   hides_prefix: Bool,
   has_local: Bool,
   brackets_area: Bool,
+  limit: Limit?,
 }
 
 fn Shape.first_group(self, area: Str) -> Text {
   if @brackets_area { "({area})" } else { area }
 }
 
-// The plan for the code 9 and the region ZZ.
+// The plan for the code 9 and the regions ZZ and XX.
 data Sample {
   shapes: List<Shape>,
   exit: Prefix,
@@ -85,16 +94,23 @@ fn Sample.plans(self) -> Plans {
   var patterns = List<Pattern>()
   for index, shape in @shapes {
     rest = shape.rest.map(place => place.source).join("") + "?".repeat(shape.optional)
+    service = @is_service(shape)
     patterns.push(Pattern {
       digits: "{shape.first_group(shape.area.source)}{dashes(index)}{rest}",
-      national: "({@national_prefix(shape)}x){dashes(index)}{rest}",
-      local: if shape.has_local { "x.x" + "?".repeat(shape.optional) } else { none },
+      national: if service { none } else { "({@national_prefix(shape)}x){dashes(index)}{rest}" },
+      local: if @has_local(shape) { "x.x" + "?".repeat(shape.optional) } else { none },
+      only_in: if shape.limit is some(limit) {
+        limit.regions.split(',').map(region => "{region.trim()}")
+      } else {
+        []
+      },
+      service,
     })
   }
 
   own = Plan {
     country_code: "9",
-    regions: ["ZZ"],
+    regions: ["ZZ", "XX"],
     exit_prefix: @exit.digits,
     domestic_prefix: @domestic.digits,
     keeps_prefix_abroad: @keeps_prefix,
@@ -105,7 +121,19 @@ fn Sample.plans(self) -> Plans {
   Plans(if @neighbor.is_listed_first { [@neighbor.plan(), own] } else { [own, @neighbor.plan()] })
 }
 
+// A service pattern that could start with the exit prefix would get its plan refused.
+fn Sample.is_service(self, shape: Shape) -> Bool {
+  (shape.limit?.is_service else false) and (@exit == :absent or not shape.can_start(@exit))
+}
+
+fn Sample.is_service_number(self, digits: Str) -> Bool {
+  @winner(digits) is some(index) and @is_service(@shapes[index])
+}
+
+fn Sample.has_local(self, shape: Shape) -> Bool { shape.has_local and not @is_service(shape) }
+
 fn Sample.national_prefix(self, shape: Shape) -> Text {
+  if @is_service(shape) { return "" }
   if shape.hides_prefix and not @keeps_prefix { "" } else { @domestic.digits }
 }
 
@@ -144,13 +172,20 @@ fn Sample.is_taken(self, dialed: Str, digits: Str, area_code: Str) -> Bool {
 
   is_prefixed = starts(dialed, @domestic)
   other: Text = if is_prefixed { dialed[@domestic.digits.size..] } else { area_code + dialed }
-  other != digits and @winner(other) is some(index) and (is_prefixed or @shapes[index].has_local)
+  if @is_service_number(other) { return false }
+  other != digits
+    and @winner(other) is some(index)
+    and (is_prefixed or (@shapes[index].has_local and area_code != ""))
 }
 
-fn Sample.at_home(self, digits: Str, area_code: Str) -> Text {
+fn Sample.at_home(self, digits: Str, area_code: Str, prefers_plus: Bool = false) -> Text {
   var prefix: Text = @domestic.digits, national = "{prefix}{digits}"
   if @winner(digits) is some(index) {
     (area, rest) = (digits[..1], digits[1..])
+    if @is_service_number(digits) {
+      return "{@shapes[index].first_group(area)}{dashes(index)}{rest}"
+    }
+
     is_mistaken =
       starts(rest, @domestic) or starts(rest, @exit) or @is_taken(rest, digits, area_code)
     if @shapes[index].has_local and area == area_code and not is_mistaken {
@@ -162,7 +197,27 @@ fn Sample.at_home(self, digits: Str, area_code: Str) -> Text {
   }
 
   is_unsafe = starts(prefix + digits, @exit) or @is_taken(prefix + digits, digits, area_code)
-  if is_unsafe { @exit.leaving() + @abroad(digits) } else { national }
+  start: Text = if prefers_plus { "+" } else { @exit.leaving() }
+  if is_unsafe { start + @abroad(digits) } else { national }
+}
+
+// The note for a reader outside the plan, which is empty unless the number is limited.
+fn Sample.note(self, digits: Str) -> Text {
+  index = @winner(digits) else return ""
+  limit = @shapes[index].limit else return ""
+  " ({limit.regions} only)"
+}
+
+// What a reader outside the plan sees, if their calls abroad have this start.
+fn Sample.away(self, start: Str, digits: Str, extension: Str = "") -> Text {
+  note = @note(digits)
+  number = if note.is_empty() {
+    start + @abroad(digits)
+  } else {
+    @at_home(digits, "", prefers_plus: true)
+  }
+
+  number + extension + note
 }
 
 test "formatting agrees with the model" (sample: Sample, keys: [Key; 6], area: Key) {
@@ -171,8 +226,14 @@ test "formatting agrees with the model" (sample: Sample, keys: [Key; 6], area: K
   for size in 1..=6 {
     digits = spelled(keys[..size])
     number = Number("9", digits)
-    expect plans.format(number, Location {}) == "+{sample.abroad(digits)}"
+    expect plans.format(number, Location {}) == sample.away("+", digits)
     expect plans.format(number, home) == sample.at_home(digits, area.digit)
+    expect plans.format(number, Location { ..home, region: "XX" })
+      == if sample.note(digits) == " (ZZ only)" {
+        sample.away("+", digits)
+      } else {
+        sample.at_home(digits, area.digit)
+      }
   }
 }
 
@@ -191,10 +252,10 @@ test "each reader gets their own exit prefix and label" (
     number = Number("9", digits, extension: "07")
     expect plans.format(number, home)
       == "{sample.at_home(digits, area.digit)}{sample.label.written}07"
-    expect plans.format(number, Location {}) == "+{sample.abroad(digits)} ext. 07"
-    expect plans.format(number, away) == "{start}{sample.abroad(digits)}{label.written}07"
+    expect plans.format(number, Location {}) == sample.away("+", digits, " ext. 07")
+    expect plans.format(number, away) == sample.away(start, digits, "{label.written}07")
     expect plans.format(number, Location { ..away, prefers_plus: true })
-      == "+{sample.abroad(digits)}{label.written}07"
+      == sample.away("+", digits, "{label.written}07")
 
     // These codes have no plan, though each starts like one that does.
     for code in ["8", "91", "811"] {
@@ -212,7 +273,8 @@ test "a field keeps each form's extension apart" (sample: Sample, keys: [Key; 6]
       reader = Location { region, area_code: area.digit }
       alone = plans.format_partial(plans.format(Number("9", number.digits), reader), reader)
       whole = plans.format_partial(plans.format(number, reader), reader)
-      expect whole.text == "{alone.text}{label.written}01"
+      note = if region == "YY" { sample.note(number.digits) } else { "" }
+      expect whole.text == "{try alone.text.strip_suffix(note)}{label.written}01{note}"
     }
   }
 }
@@ -222,7 +284,7 @@ test "a matching number's international form reads back" (sample: Sample, keys: 
   for size in 3..=5 {
     number = Number("9", spelled(keys[..size]), extension: "7")
     if sample.winner(number.digits) is none { continue }
-    text = plans.format(number, Location {})
+    text = "+{sample.abroad(number.digits)} ext. 7"
     expect plans.parse(text) == number
     expect plans.format_partial(text, Location {}).text == text
   }
@@ -257,7 +319,14 @@ test "a matching number reads back where it's shown" (sample: Sample, keys: [Key
       reader = Location { region, area_code: area.digit }
       text = plans.format(number, reader)
       expect plans.parse(text, reader) == number
-      expect plans.format_partial(text, reader).text == text
+
+      // A field doesn't act on a note, so it may regroup a restricted form.
+      field = plans.format_partial(text, reader).text
+      if plans.form(number, reader) == :restricted {
+        expect plans.parse(field, reader) == number
+      } else {
+        expect field == text
+      }
     }
   }
 }
@@ -338,7 +407,9 @@ test "a formatted number can be edited into any that matches" (sample: Sample, k
     for size in 3..=5 {
       if sample.winner(digits[..size]) is none { continue }
       for old_size in 3..size {
-        edited = plans.format(Number("9", digits[..old_size]), Location {}) + digits[old_size..size]
+        // A service number is never written after its country code.
+        if sample.is_service_number(digits[..old_size]) { continue }
+        edited = "+{sample.abroad(digits[..old_size])}{digits[old_size..size]}"
         field = plans.format_partial(edited, Location {}).text
         expect plans.parse(field) == Number("9", digits[..size])
       }
@@ -372,13 +443,20 @@ fn Shape.can_start(self, prefix: Prefix) -> Bool {
   every at, digit in prefix.digits.bytes { places[at].allows.has(digit) }
 }
 
+// The patterns that can start like the domestic prefix, of those that count for these digits.
+fn Sample.rivals(self, digits: Str) -> List<Shape> {
+  @shapes.filter(
+    shape => shape.can_start(@domestic) and (@is_service_number(digits) or not @is_service(shape))
+  )
+}
+
 // The subscriber's own digits, out of those that follow the country code.
 fn Sample.subscriber(self, dialed: Str, is_bracketed: Bool) -> Text {
   if not starts(dialed, @domestic) { return dialed }
   rest = dialed[@domestic.digits.size..]
   if @keeps_prefix { return rest }
 
-  rivals = @shapes.filter(shape => shape.can_start(@domestic))
+  rivals = @rivals(dialed)
   is_rest_better = @winner(rest) is not none and @winner(dialed) is none
   is_dropped = if is_bracketed {
     is_rest_better or @domestic.digits.size > 1 or not rivals.any(shape => shape.brackets_area)
@@ -393,9 +471,7 @@ fn Sample.subscriber(self, dialed: Str, is_bracketed: Bool) -> Text {
 fn Sample.refusal(self, digits: Str) -> NumberError? {
   if digits.is_empty() { return :no_digits }
   if @shapes.is_empty() or @winner(digits) is not none { return none }
-  if starts(digits, @domestic) and not @shapes.any(shape => shape.can_start(@domestic)) {
-    return :stray_prefix
-  }
+  if starts(digits, @domestic) and @rivals(digits).is_empty() { return :stray_prefix }
 
   if @shapes.all(shape => digits.size > 3 + shape.optional) { return :too_many_digits }
   none
@@ -417,6 +493,39 @@ test "reading after a country code agrees with the model" (sample: Sample, keys:
       for start in ["+", sample.neighbor.exit.leaving()] {
         text = "{start}9 {written}{rest} x01"
         expect outcome(plans, text, Location { region: "YY" }) == expected
+      }
+    }
+  }
+}
+
+test "a restricted form reads back from anywhere" (sample: Sample, keys: [Key; 5], area: Key) {
+  plans = sample.plans()
+  places = ["", "ZZ", "XX", "YY"].map(region => Location { region, area_code: area.digit })
+  for digits in sample.lookalikes(keys, area) {
+    for number in [Number("9", digits), Number("9", digits, extension: "01")] {
+      for reader in places {
+        if plans.form(number, reader) != :restricted { continue }
+        text = plans.format(number, reader)
+        for writer in places { expect plans.parse(text, writer) == number }
+      }
+    }
+  }
+}
+
+test "in its plan, a service number is read from its own digits and no others" (
+  sample: Sample,
+  keys: [Key; 5],
+  area: Key,
+) {
+  plans = sample.plans()
+  for digits in sample.lookalikes(keys, area) {
+    for region in ["ZZ", "XX"] {
+      writer = Location { region, area_code: area.digit }
+      if sample.is_service_number(digits) {
+        expect plans.parse(digits, writer) == Number("9", digits)
+        expect plans.format_partial(digits, writer).text == sample.at_home(digits, area.digit)
+      } else if outcome(plans, digits, writer) is :accepted(found) {
+        expect not sample.is_service_number(found.digits)
       }
     }
   }

@@ -150,4 +150,8 @@ test "a service pattern's brackets count only for a service number" {
   plans = Plans([plan_nine([Pattern { digits: "2 xxxx" }, service("(0)12", ["ZZ"])])])
   expect plans.parse("+9 (0)12") == Number("9", "012")
   expect plans.parse("+9 (0)345") == Number("9", "345")
+
+  // These digits match with their first 0 too, but that pattern has no brackets.
+  both = Plans([plan_nine([Pattern { digits: "0xx?" }, service("(0)00", ["ZZ"])])])
+  expect both.parse("+9 (0)000") == Number("9", "000")
 }
