@@ -373,22 +373,14 @@ pub fn Plans.parse(self, text: Str, writer: Location = Location {}) -> Number fa
   // And it starts with the domestic prefix only if one of them can. A service pattern counts only
   // for a service number.
   claim if succeeds and @country_of(result) is some(own) and not own.rules.is_empty() {
-    not result.digits.starts_with(own.domestic_prefix) or any rule in own.rules {
+    not forms.has_prefix(result.digits, own.domestic_prefix) or any rule in own.rules {
       rule.mask.allows_at(0, own.domestic_prefix)
         and (not rule.is_service or own.is_service(result.digits))
     }
   }
 
-  if note.cut(text) is some(noted) and @country_listing(noted.regions) is some(home) {
-    return @parse_in(noted.before, home, "")
-  }
-
-  @parse_in(text, @country_at(writer.region), writer.area_code)
-}
-
-fn Plans.parse_in(self, text: Str, home: read Country?, area_code: Str) -> Number
-    fails NumberError {
-  entry = Entry(text)
+  (written, home, area_code) = @source_of(text, writer)
+  entry = Entry(written)
   extension = @extension_in(entry) else fail :not_digits
   if entry.digits.is_empty() { fail :no_digits }
 
@@ -396,11 +388,27 @@ fn Plans.parse_in(self, text: Str, home: read Country?, area_code: Str) -> Numbe
     :known(call) => {
       digits = call.subscriber(entry.first_break()) else fail :unrecognized
       check_plausible(call.country, digits)
-      Number(call.country.code, digits, extension)
+      number = Number(call.country.code, digits, extension)
+      prove @countries.has(call.country)
+      prove @country_of(number) == call.country
+      number
     }
     :unknown_code(_) => fail :unknown_country_code
     :unknown_home(_) => fail :no_country_code
   }
+}
+
+// Returns a text without its note, and the plan and the area code that it's read with.
+fn Plans.source_of(self, text: Str, writer: Location) -> (Str, read Country?, Str) {
+  from self, text, writer
+
+  claim if result.1 is some(home) { @countries.has(home) }
+
+  if note.cut(text) is some(noted) and @country_listing(noted.regions) is some(home) {
+    return (noted.before, home, "")
+  }
+
+  (text, @country_at(writer.region), writer.area_code)
 }
 
 // These are in lower case, with no separators. The plans' own labels count too.

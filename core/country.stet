@@ -17,6 +17,9 @@ pub type Country {
   claim if @domestic_prefix.is_empty() {
     every rule in @rules { not rule.shows_prefix() }
   }
+  claim every rule in @rules {
+    if rule.is_service { rule.stands_alone(@exit_prefix) }
+  }
 
 // A pattern that has been checked.
 pub data Rule {
@@ -26,6 +29,13 @@ pub data Rule {
   only_in: List<Region>,
   is_service: Bool,
 } where local is not some(gaps) or gaps.size < mask.layout.size
+
+// Whether its numbers are written just as they stand, and can't start a call abroad that way.
+pub spec fn Rule.stands_alone(self, exit_prefix: [u8]) -> Bool {
+  @national == @mask.layout
+    and @local is none
+    and (exit_prefix.is_empty() or not @mask.allows_at(0, exit_prefix))
+}
 
 // Whether it has the plan's own fields, and as many rules as the plan has patterns.
 pub spec fn Country.follows(self, plan: Plan) -> Bool {
@@ -79,6 +89,7 @@ fn checked_mask(source: Str) -> Mask fails PlanProblem {
 
 fn Rule.new(pattern: Pattern, plan: Plan) -> Rule fails PlanProblem {
   claim if succeeds and plan.domestic_prefix.is_empty() { not result.shows_prefix() }
+  claim if succeeds and result.is_service { result.stands_alone(plan.exit_prefix) }
 
   mask = checked_mask(pattern.digits)
   if pattern.service { check_service(pattern, mask, plan) }

@@ -1,10 +1,22 @@
 // The note that says where a number can be dialed, such as " (US, CA only)".
 
 import unicode
+import ./layout { digits_in }
 import ./mask { is_mark }
 import ./plan { Region }
 
-pub fn write(regions: [Region]) -> Text { " (" + regions.join(", ") + " only)" }
+pub fn write(regions: [Region]) -> Text {
+  claim digits_in(result).is_empty()
+
+  proof joined_has_no_digit(regions)
+  " (" + regions.join(", ") + " only)"
+}
+
+proof fn joined_has_no_digit(regions: [Region]) {
+  claim every byte in regions.join(", ").bytes { not byte.is_digit() }
+
+  if regions.size > 1 { joined_has_no_digit(regions[..regions.size - 1]) }
+}
 
 // A text that ends with a note. Its regions may be any words.
 pub data Noted { before: Str, regions: List<Str> }

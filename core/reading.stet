@@ -180,6 +180,18 @@ pub fn Call.subscriber(self, first_break: Size?) -> Digits? {
 // out, since nobody could dial what was saved.
 pub fn check_plausible(country: Country, digits: Digits) fails NumberError {
   claim if country.rules.is_empty() or country.rule_for(digits) is not none { succeeds }
+  claim if succeeds and not country.rules.is_empty() {
+    any rule in country.rules { digits.size <= rule.mask.layout.size }
+  }
+
+  claim if succeeds
+      and not country.rules.is_empty()
+      and has_prefix(digits, country.domestic_prefix) {
+    any rule in country.rules {
+      rule.mask.allows_at(0, country.domestic_prefix)
+        and (not rule.is_service or country.is_service(digits))
+    }
+  }
 
   if country.rules.is_empty() { return }
   prefix = country.domestic_prefix
