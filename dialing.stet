@@ -128,6 +128,13 @@ pub fn Plans.format(self, number: Number, reader: Location) -> Text {
       })
       + @note_for(number, reader)
 
+  // Whoever can't dial the number is told so, and for anyone else nothing follows its digits.
+  claim if @is_out_of_reach(number, reader) {
+    result.ends_with(" only)")
+  } else {
+    result.bytes.last() is not some(last) or last.is_digit()
+  }
+
   // A number that matches no pattern has its digits side by side.
   claim if @is_unmatched(number) { result.contains(number.digits) }
 
@@ -272,9 +279,48 @@ pub proof fn short_forms_differ(world: Plans, a: Number, b: Number, reader: Loca
     != world.dialed(b, reader, world.form(b, reader))
 }
 
+// In its regions, a service number is shown as its own digits, grouped by its pattern.
+pub proof fn service_is_shown_as_it_stands(world: Plans, service: Number, reader: Location) {
+  require world.is_service(service), not world.is_out_of_reach(service, reader)
+
+  claim world.form(service, reader) == :national
+  claim world.shown(service, reader, :national)
+    == laid_out(service.digits, world.rule_of(service)?.mask.layout else [])
+
+  prove world.rule_of(service) is some(rule) and rule.only_in.size > 0
+  prove world.country_of(service) is some(home) and home.lists(reader.region)
+}
+
+// Nowhere in its plan are a service number's digits the short form of another number.
+pub proof fn others_give_way(world: Plans, service: Number, other: Number, reader: Location) {
+  require world.is_service(service), world.form(other, reader).is_short()
+  require other.country_code == service.country_code, other.digits != service.digits
+
+  claim world.dialed(other, reader, world.form(other, reader)) != service.digits.bytes
+}
+
+// The restricted form shows what a reader in the number's regions sees, if they have no area code
+// and prefer "+".
+pub proof fn restricted_is_as_in_its_regions(
+  world: Plans,
+  number: Number,
+  reader: Location,
+  insider: Location,
+) {
+  require world.is_out_of_reach(number, reader), not world.is_out_of_reach(number, insider)
+  require insider.area_code.is_empty(), insider.prefers_plus
+
+  claim world.shown(number, reader, :restricted)
+    == world.shown(number, insider, world.form(number, insider))
+}
+
+spec fn Plans.is_service(self, number: Number) -> Bool { @rule_of(number)?.is_service else false }
+
 fn Plans.shortest_form(self, number: Number, reader: Location) -> (Form, Draft) {
   claim result.1.digits.bytes == @dialed(number, reader, result.0)
   claim result.1.spelling() == @shown(number, reader, result.0)
+  claim (result.0 == :restricted) == @is_out_of_reach(number, reader)
+  claim if @is_service(number) { result.0 is :national | :restricted }
   claim if result.0.is_short() {
     @country_at(reader.region) is some(home)
       and forms.is_short_for(result.1.digits, number.digits, home, reader.area_code)

@@ -18,7 +18,10 @@ pub type Country {
     every rule in @rules { not rule.shows_prefix() }
   }
   claim every rule in @rules {
-    if rule.is_service { rule.stands_alone(@exit_prefix) }
+    if rule.is_service { rule.is_fit_for_service(@exit_prefix) }
+  }
+  claim every rule in @rules {
+    every region in rule.only_in { @lists(region) }
   }
 
 // A pattern that has been checked.
@@ -30,14 +33,15 @@ pub data Rule {
   is_service: Bool,
 } where local is not some(gaps) or gaps.size < mask.layout.size
 
-// Whether its numbers are written just as they stand, and can't start a call abroad that way.
-pub spec fn Rule.stands_alone(self, exit_prefix: [u8]) -> Bool {
-  @national == @mask.layout
+// Whether its numbers are limited, are written just as they stand, and can't start a call abroad.
+pub spec fn Rule.is_fit_for_service(self, exit_prefix: [u8]) -> Bool {
+  not @only_in.is_empty()
+    and @national == @mask.layout
     and @local is none
     and (exit_prefix.is_empty() or not @mask.allows_at(0, exit_prefix))
 }
 
-// Whether it has the plan's own fields, and as many rules as the plan has patterns.
+// Whether it has the plan's own fields, and a rule with the limits of each pattern.
 pub spec fn Country.follows(self, plan: Plan) -> Bool {
   @code == plan.country_code
     and @regions == plan.regions
@@ -46,6 +50,13 @@ pub spec fn Country.follows(self, plan: Plan) -> Bool {
     and @keeps_prefix_abroad == plan.keeps_prefix_abroad
     and @extension_label == plan.extension_label
     and @rules.size == plan.patterns.size
+    and every i, pattern in plan.patterns { @rules[i].has_limits_of(pattern) }
+}
+
+pub spec fn Rule.has_limits_of(self, pattern: Pattern) -> Bool {
+  @is_service == pattern.service
+    and @only_in.size == pattern.only_in.size
+    and every i, region in pattern.only_in { @only_in[i] == region }
 }
 
 pub spec fn Country.lists(self, region: [u8]) -> Bool {
@@ -89,7 +100,14 @@ fn checked_mask(source: Str) -> Mask fails PlanProblem {
 
 fn Rule.new(pattern: Pattern, plan: Plan) -> Rule fails PlanProblem {
   claim if succeeds and plan.domestic_prefix.is_empty() { not result.shows_prefix() }
-  claim if succeeds and result.is_service { result.stands_alone(plan.exit_prefix) }
+  claim if succeeds { result.has_limits_of(pattern) }
+  claim if succeeds {
+    every region in result.only_in {
+      any own in plan.regions { own.equals_no_case_ascii(region) }
+    }
+  }
+
+  claim if succeeds and result.is_service { result.is_fit_for_service(plan.exit_prefix) }
 
   mask = checked_mask(pattern.digits)
   if pattern.service { check_service(pattern, mask, plan) }

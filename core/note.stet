@@ -6,6 +6,7 @@ import ./mask { is_mark }
 import ./plan { Region }
 
 pub fn write(regions: [Region]) -> Text {
+  claim result.bytes == " (".bytes + regions.join(", ").bytes + " only)".bytes
   claim digits_in(result).is_empty()
 
   proof joined_has_no_digit(regions)
