@@ -5,7 +5,9 @@ import ./country { Among, Country, Rule }
 import ./entry { Entry }
 import ./forms { after_code, has_prefix, leaving }
 import ./layout { Digits, Draft, unbracketed }
-import ./number { NumberError }
+import ./number { Number, NumberError }
+
+part proofs/at_home
 
 // Where some dialed digits lead. If no plan applies, all that's known is how to write them.
 pub type Route = known(Call) | unknown_code(Draft) | unknown_home(Draft)
@@ -59,7 +61,13 @@ pub fn Route.new(entry: Entry, countries: [Country], home: read Country?, area_c
     return route_abroad(entry, countries, country.exit_prefix)
   }
 
-  :known(Call { country, start: Draft(), readings: at_home(country, area_code, digits), digits })
+  :known(call_at_home(country, area_code, digits))
+}
+
+fn call_at_home(country: Country, area_code: Str, take digits: Digits) -> Call {
+  from country
+
+  Call { country, start: Draft(), readings: at_home(country, area_code, digits), digits }
 }
 
 fn route_abroad(entry: Entry, countries: [Country], exit_prefix: Digits) -> Route {
