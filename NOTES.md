@@ -1,5 +1,8 @@
 # Notes
 
+## Open questions
+- After a country code, service patterns count as starting like the domestic prefix only if "the digits there" are a service number. Are those the digits before a prefix is dropped, or after? Today, whether to drop one goes by all the digits, and whether to refuse a stray one goes by those that are left. So with the service number 000, "+61 (0)000" and "+61 0000" are read as it, and "+61 (0)00" is refused.
+
 ## Rules that must always hold
 1. No digit of my number is ever lost, added or moved, and my extension never runs into it.
 2. The most specific pattern that matches my number is the one that groups it.
@@ -35,6 +38,6 @@
 - If digits with no country code could be two numbers, `parse` takes them as a service number, or else as starting with the domestic prefix, or else as local. It never drops that prefix to leave a service number. It also accepts a national number whose prefix was left out. But if that number starts like the prefix, it must have no separators, or its first must be where its pattern has one. So "8 (432) 123-45-6" is refused in Russia, since asking again is better than saving a stranger's number.
 - After a country code, `parse` drops a domestic prefix only if the plan keeps it abroad, if it's in brackets of its own, or if the rest matches a pattern and no pattern starts like the prefix. If one of the plan's patterns could have put the brackets there, they count only when the rest matches a pattern and the whole doesn't.
 - After a country code, `parse` accepts a number that matches no pattern, with two exceptions if its plan has patterns. It refuses one that starts with the domestic prefix if no pattern can, and otherwise one that's longer than every pattern, with its optional digits. A dropped prefix and the extension don't count.
-- After a country code, service patterns count as starting like the domestic prefix only for a service number. Whether to drop a prefix goes by all the digits there, and whether to refuse a stray one goes by those that are left. So with the service number 000, "+61 0000" is read as it, and "+61 (0)00" is refused.
+- After a country code, service patterns count as starting like the domestic prefix only for a service number. The same goes for their brackets.
 - `parse` reads an extension after "x", "ext", "extension", ";ext=", "#", "," or any plan's label.
 - Text that ends with a note is read as if it were written in the plan that lists all the note's regions, with no area code. A note needs its round brackets, commas between its regions and a space before "only". Its case, other spaces in it and separators around it don't matter.

@@ -40,9 +40,9 @@ demo/main.stet is a longer program, which reads its plans from JSON. Those are s
 |-|-|
 | `Plans(plans)` | Checks the plans, and fails with a `PlanError` that says what's wrong. |
 | `Number(country_code, digits, extension)` | Makes a number from bare digits. They're taken as given, so leave out the domestic prefix. |
-| `plans.parse(text, location)` | Makes a number from what someone there wrote, or fails with a `NumberError`. Text that starts with "+" needs no location. |
-| `plans.format(number, location)` | Writes the shortest form that reaches the number. `Location {}` gives the "+" form, which is the one to store. |
-| `plans.form(number, location)` | Says which that is: `:local`, `:national` or `:international`. |
+| `plans.parse(text, location)` | Makes a number from what someone there wrote, or fails with a `NumberError`. Text that starts with "+", or ends with a note such as "(GB only)", needs no location. |
+| `plans.format(number, location)` | Writes the shortest form that reaches the number. `Location {}` gives the one to store, which is the "+" form, or a limited number's restricted form. |
+| `plans.form(number, location)` | Says which that is: `:local`, `:national`, `:international` or `:restricted`. |
 | `plans.format_partial(typed, location, cursor)` | Groups a field's text, and returns the new `text`, each digit's `positions` and the new `cursor`. Offsets count UTF-8 bytes. The cursor is at the end by default, and mustn't be past it. |
 
 A `Location` has a `region`, an `area_code` without the domestic prefix, and `prefers_plus`, which shows "+" in place of the exit prefix. Each may be left out.
@@ -55,17 +55,54 @@ There's one `Plan` for each country code, and it can be read from JSON. Besides 
 | `digits` | `[2-9]x xxxx xx??` | The numbers that match, with no prefix, grouped as they are abroad. `x` is any digit, `[2-9]` is one of those, and each `?` at the end is an optional digit. |
 | `national` | `(0xx) xxxx xx??` | The national form, with the domestic prefix if it's shown. By default it's the prefix and then `digits`. |
 | `local` | `xxxx xx??` | The last digits, which are enough inside the area. What it leaves out is the area code. By default there's no local form. |
+| `only_in` | `["US", "CA"]` | The regions that can dial these numbers. Each must be one of the plan's, in either case, and have only the letters A to Z. By default it's empty, which means everywhere. |
+| `service` | `true` | Whether they're dialed exactly as they stand, never after the domestic prefix or an area code. Such a pattern needs `only_in`, has no `national` or `local`, and mustn't be able to start with the exit prefix. By default it's false. |
 
 Spaces, dashes, dots, slashes and round brackets separate digits. If only some numbers keep a leading 0 abroad, as in Italy, make it part of their `digits` and give the plan no domestic prefix.
 
 The **most specific** pattern is the one that matches the fewest numbers of the length at hand. In a tie it's the one with fewer optional digits, and then the first that's listed.
+
+## Limited numbers and service numbers
+A number is *limited* if its most specific pattern has `only_in`, and is a *service number* if that pattern has `service`.
+
+```stet
+import phone/dialing { Location, Number, Pattern, Plan, Plans }
+
+fn main() {
+  plans = Plans([
+    Plan {
+      country_code: "44",
+      regions: ["GB"],
+      exit_prefix: "00",
+      domestic_prefix: "0",
+      patterns: [
+        Pattern { digits: "800 xxx xxxx", only_in: ["GB"] },
+        Pattern { digits: "116 xxx", only_in: ["GB"], service: true },
+      ],
+    },
+  ])
+
+  freephone = Number("44", "8001234567")
+  Console.print(plans.format(freephone, Location { region: "GB" }))  // 0800 123 4567
+  Console.print(plans.format(freephone, Location { region: "US" }))  // 0800 123 4567 (GB only)
+
+  helpline = plans.parse("116 123 (GB only)")
+  Console.print(plans.format(helpline, Location { region: "GB" }))  // 116 123
+}
+```
+
+- **Outside its regions,** a limited number takes the *restricted* form. That's the number as it's written in its regions, for a reader who has no area code and prefers "+", then any extension, and then the note.
+- **In its regions,** a service number is just its own digits. Throughout its plan, another number's short form with those digits gives way to a longer one.
+- **With no country code,** `parse` and `format_partial` take a service number's digits as that number, in any region of its plan. They never find one after the domestic prefix, so "0116 123" isn't the helpline.
+- **After a country code,** these numbers are read like any other, so a stored "+44 116 123" still works.
+- **A note** makes `parse` read the text in the plan that has all the note's regions, with no area code. It may be in either case, and the number needn't be limited. `format_partial` doesn't act on one. It keeps a note that's pasted, but one that's typed key by key loses its opening bracket, and `parse` then refuses it.
 
 ## Numbers that match no pattern
 `parse` accepts one only after a country code, which "+" or an exit prefix may lead. If its plan has any patterns, there are two refusals, and the first that applies is given. They judge the digits that are left once any prefix is dropped, without the extension.
 
 | `NumberError` | When | Example | Its message |
 |-|-|-|-|
-| `:stray_prefix` | The digits start with the domestic prefix, and no pattern can. | +44 0800 1111 | leave out the domestic prefix after the country code |
+| `:stray_prefix` | The digits start with the domestic prefix, and no pattern can, apart from service patterns. | +44 0800 1111 | leave out the domestic prefix after the country code |
 | `:too_many_digits` | There are more than any pattern allows, counting its optional digits. | +1 406 555 0123 / 0124 | the number has too many digits |
 
 These refusals have limits:
@@ -74,7 +111,7 @@ These refusals have limits:
 
 ## What's proved
 For all plans, numbers and locations:
-- `Plans` keeps each plan's code, regions, prefixes and label as they were supplied. A number gets the one plan with exactly its country code, and a reader the one that lists their region.
+- `Plans` keeps each plan's code, regions, prefixes and label as they were supplied, and each pattern's `only_in` and `service`. A number gets the one plan with exactly its country code, and a reader the one that lists their region.
 - The digits that `format` writes are exactly its form's prefixes, the subscriber's digits and the extension, in that order. A local form leaves out the reader's own area code and nothing else.
 - An extension comes right after the reader's label, which has no digit and is more than separators.
 - An international form starts with "+" or the reader's own exit prefix. It has the domestic prefix exactly when the plan keeps it abroad.
@@ -82,9 +119,12 @@ For all plans, numbers and locations:
 - `format` writes the separators that the chosen pattern has for that form, each before its digit. If no pattern matches, the subscriber's digits are side by side.
 - A national or local form goes only to a reader under the number's country code, and a local one only if the reader's area code is the whole of the number's.
 - No reader is given the same digits as the short form of two different numbers, leaving extensions aside. A short form never starts with the exit prefix, nor a local one with the domestic prefix.
+- A reader gets the restricted form exactly when the number is limited and they're in none of its regions. It ends with a note that lists those regions, and nothing follows the last digit of any other form. Its number is written just as for a reader in those regions who has no area code and prefers "+".
+- In its regions, a service number takes the national form, which is its own digits grouped by its pattern. Nowhere in its plan are those the digits of another number's short form.
 - `format_partial` keeps every typed digit, in order, and adds none. Each is at its reported position. The cursor comes after exactly the digits that it was after, and is never inside a character.
 - Once a letter or a sign follows a digit, `format_partial` keeps the rest of the text, so it never joins an extension to the number. Only digits and a full-width plus change there, to ASCII.
-- If a number's plan has patterns, `parse` never gives one that's longer than all of them allow, nor one that starts with the domestic prefix unless one of them can start that way.
+- If a number's plan has patterns, `parse` never gives one that's longer than all of them allow, nor one that starts with the domestic prefix unless one of them can start that way. A service pattern counts only for a service number.
+- Once `parse` has found a plan and digits with no country code, it reads a service number from its own digits and from no others. With no area code, it reads a matching number from the digits of its national form. Finding that plan and those digits in a text is only tested.
 - No index or conversion can fail.
 
 That the cursor you pass lies within the text is checked on every call.
@@ -95,8 +135,8 @@ The proofs stop at these:
 - **Which characters** count as separators, and the values of other scripts' digits.
 - **Using a short form whenever one will do,** and choosing between "+" and the exit prefix.
 - **How `format_partial` groups digits,** that it keeps a leading "+" and a prefix's brackets, what it does with text that starts with a letter or a sign, and where among separators it puts the cursor.
-- **The rest of `parse`:** which texts it accepts, which number and extension it reads from them, and which error it gives.
+- **The rest of `parse`:** which texts it accepts, which number and extension it reads from them, and which error it gives. That includes reading a note, and so that a whole restricted form reads back.
 
-tests/model.tests generates pairs of plans, with overlapping patterns and varied prefixes and labels. It compares `format` with a plain model, and checks that each form of a matching number reads back as that number, with its extension. After a country code, it compares `parse`'s number or refusal with a model too, and checks that passing through a field doesn't change it.
+tests/model.tests generates pairs of plans, with overlapping patterns, limited and service numbers, and varied prefixes and labels. It compares `format` with a plain model, and checks that each form of a matching number reads back as that number, with its extension, and a restricted form from anywhere. After a country code, it compares `parse`'s number or refusal with a model too, and checks that passing through a field doesn't change it.
 
 A number that matches no pattern may not read back, even from its "+" form: `parse` can refuse it, or take it for one that does match. To keep such a number exactly, store its `country_code`, `digits` and `extension`.
