@@ -312,6 +312,11 @@ pub proof fn restricted_is_as_in_its_regions(
 
   claim world.shown(number, reader, :restricted)
     == world.shown(number, insider, world.form(number, insider))
+
+  prove world.country_of(number) is some(home) and home.lists(insider.region)
+  prove insider.area_code == ""
+  prove world.form(number, insider)
+    == if world.has_national_form(number) { :national } else { :international }
 }
 
 spec fn Plans.is_service(self, number: Number) -> Bool { @rule_of(number)?.is_service else false }
