@@ -286,9 +286,6 @@ pub proof fn service_is_shown_as_it_stands(world: Plans, service: Number, reader
   claim world.form(service, reader) == :national
   claim world.shown(service, reader, :national)
     == laid_out(service.digits, world.rule_of(service)?.mask.layout else [])
-
-  prove world.rule_of(service) is some(rule) and rule.only_in.size > 0
-  prove world.country_of(service) is some(home) and home.lists(reader.region)
 }
 
 // Nowhere in its plan are a service number's digits the short form of another number.
@@ -399,8 +396,6 @@ pub fn Plans.format_partial(self, typed: Str, reader: Location, cursor: Size? = 
   prove every at, gap in entry.gaps {
     if at > 0 and mask.is_mark(gap) { text.bytes.ends_with(entry.spelling_from(at)) }
   } by {
-    prove entry.dialed().size <= at
-    prove shown.gaps[at..] == entry.gaps[at..]
     keeps_ending(entry, shown, at)
   }
 
