@@ -1,7 +1,7 @@
 # Notes
 
 ## Open questions
-- After a country code, service patterns count as starting like the domestic prefix only if "the digits there" are a service number. Are those the digits before a prefix is dropped, or after? Today, whether to drop one goes by all the digits, and whether to refuse a stray one goes by those that are left. So with the service number 000, "+61 (0)000" and "+61 0000" are read as it, and "+61 (0)00" is refused.
+- May plans be refused when each wording is valid, but two of them make the same note for different plans? "A%" with US and "%S" with AU both make "(AUS)", so "112 (AUS)" couldn't read back as both numbers. Today they're refused, to keep rule 11, even if the two plans' digits differ.
 
 ## Rules that must always hold
 1. No digit of my number is ever lost, added or moved, and my extension never runs into it.
@@ -15,6 +15,8 @@
 9. A reader outside my limited number's regions is always told where it can be dialed, and nobody else gets a note.
 10. In its regions, a service number is shown as exactly its own digits, which are never another number's local or national form.
 11. My number's restricted form reads back as my number and extension, from anywhere.
+12. My note is in the wording of my own plan, whichever plan the number belongs to.
+13. A wording never changes who gets a note, which regions it lists, or the number and extension before it.
 
 ## Other rules
 - A local form leaves out the area code, for a reader in that area. That doesn't count as losing digits.
@@ -24,6 +26,8 @@
 - A number that matches no pattern gets the domestic prefix in its national form, and has no local form.
 - A region that no plan lists gets the "+" form, or a limited number's restricted form. Regions are compared without regard to the case of A to Z. Other letters must be the same.
 - The extension's label comes from the reader's plan. A plan is refused if its label has a digit, or is only separators. Any other character will do, even one that can't be seen.
+- A note's wording is written exactly as supplied, with the regions in place of its "%". A reader with no plan gets "% only". A plan is refused unless its wording has exactly one "%", a letter of any script, and no digit of any script. A digit is a decimal one, so "²" and "一" are allowed.
+- Plans are refused if readers would be given exactly the same note for numbers of two different plans. The error names the last listed of the plans that it takes.
 - Plans are refused if they share a region, or if one's country code starts with another's.
 - A plan that keeps its prefix abroad must show it in every national form but a service number's.
 - No form rewrites digits, so a plan can't insert any in the middle of a number, as Argentina's mobile "15" would need.
@@ -38,6 +42,7 @@
 - If digits with no country code could be two numbers, `parse` takes them as a service number, or else as starting with the domestic prefix, or else as local. It never drops that prefix to leave a service number. It also accepts a national number whose prefix was left out. But if that number starts like the prefix, it must have no separators, or its first must be where its pattern has one. So "8 (432) 123-45-6" is refused in Russia, since asking again is better than saving a stranger's number.
 - After a country code, `parse` drops a domestic prefix only if the plan keeps it abroad, if it's in brackets of its own, or if the rest matches a pattern and no pattern starts like the prefix. If one of the plan's patterns could have put the brackets there, they count only when the rest matches a pattern and the whole doesn't.
 - After a country code, `parse` accepts a number that matches no pattern, with two exceptions if its plan has patterns. It refuses one that starts with the domestic prefix if no pattern can, and otherwise one that's longer than every pattern, with its optional digits. A dropped prefix and the extension don't count.
-- After a country code, service patterns count as starting like the domestic prefix only for a service number. The same goes for their brackets.
+- After a country code, service patterns count as starting like the domestic prefix only for a service number. The same goes for their brackets. Whether to drop a prefix goes by all the digits after the country code, and whether to refuse a stray one goes by those that are left. So with the service number 000, "+61 (0)000" and "+61 0000" are read as it, and "+61 (0)00" is refused.
 - `parse` reads an extension after "x", "ext", "extension", ";ext=", "#", "," or any plan's label.
-- Text that ends with a note is read as if it were written in the plan that lists all the note's regions, with no area code. A note needs its round brackets, commas between its regions and a space before "only". Its case, other spaces in it and separators around it don't matter.
+- Text that ends with a note is read as if it were written in the plan that lists all the note's regions, with no area code. Wherever the writer is, the note may be in any plan's wording or the default one. It needs its round brackets, commas between its regions, and any space that its wording has beside the "%". Its case, other spaces in it and separators around it don't matter.
+- A note that's just as `format` writes it always means the plan that it's written for. Any other is refused if the wordings let it mean two plans.
