@@ -3,6 +3,7 @@
 import unicode
 import ./layout { Digits, Gap, Layout, has_brackets }
 import ./mask { Mask }
+import ./note { Wording }
 import ./plan { Label, Pattern, Plan, PlanProblem, Region }
 
 pub type Country {
@@ -12,6 +13,7 @@ pub type Country {
   pub readonly domestic_prefix: Digits,
   pub readonly keeps_prefix_abroad: Bool,
   pub readonly extension_label: Label,
+  pub readonly note_wording: Wording,
   pub readonly rules: List<Rule>,
 }
   claim if @domestic_prefix.is_empty() {
@@ -49,6 +51,7 @@ pub spec fn Country.follows(self, plan: Plan) -> Bool {
     and @domestic_prefix == plan.domestic_prefix
     and @keeps_prefix_abroad == plan.keeps_prefix_abroad
     and @extension_label == plan.extension_label
+    and @note_wording.follows(plan.note_wording)
     and @rules.size == plan.patterns.size
     and every i, pattern in plan.patterns { @rules[i].has_limits_of(pattern) }
 }
@@ -86,6 +89,7 @@ pub fn Country.new(plan: Plan) -> Country fails PlanProblem {
     domestic_prefix: checked_prefix(plan.domestic_prefix),
     keeps_prefix_abroad: plan.keeps_prefix_abroad,
     extension_label: Label.of(label) else fail :bad_extension_label,
+    note_wording: Wording.parse(plan.note_wording) else fail :bad_note_wording(plan.note_wording),
     rules: plan.patterns.map(pattern => Rule.new(pattern, plan)),
   }
 }

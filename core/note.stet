@@ -1,9 +1,31 @@
 // The note that says where a number can be dialed, such as " (US, CA only)".
 
 import unicode
-import ./layout { digits_in }
+import ./layout { Gap, digits_in }
 import ./mask { is_mark }
 import ./plan { Region }
+
+// What a note has on each side of its regions.
+pub data Wording { before: Gap, after: Gap }
+
+// Whether this is what's on each side of the source's one "%".
+pub spec fn Wording.follows(self, source: Str) -> Bool {
+  source.bytes == @before.bytes + "%".bytes + @after.bytes
+    and not @before.has('%')
+    and not @after.has('%')
+}
+
+pub fn Wording.parse(source: Str) -> Wording? {
+  claim if result is some(wording) { wording.follows(source) }
+
+  chars = source.char_list()
+  if chars.any(unicode.is_digit) or not chars.any(unicode.is_letter) { return none }
+
+  (before, rest) = source.cut('%')
+  after = try rest
+  if after.has('%') { return none }
+  Wording { before: try Gap.of(before), after: try Gap.of(after) }
+}
 
 pub fn write(regions: [Region]) -> Text {
   claim result.bytes == " (".bytes + regions.join(", ").bytes + " only)".bytes

@@ -19,6 +19,8 @@ pub data Plan {
   // What stands between a number and its extension, for a reader who is here. It needs more than
   // separators, so "-" won't do.
   extension_label: Text = default_extension_label,
+  // What's inside a note's brackets, for a reader who is here, with "%" for the regions: "nur %".
+  note_wording: Text = default_note_wording,
   patterns: List<Pattern> = [],
 }
 
@@ -28,6 +30,8 @@ pub Plan is Json
 pub type Label = Gap where is_mark(it)
 
 pub const default_extension_label: Label = " ext. "
+
+pub const default_note_wording: Text = "% only"
 
 // One kind of number, and how it's grouped.
 pub data Pattern {
@@ -58,6 +62,7 @@ pub type PlanProblem =
   | repeated_region(Text)
   | bad_prefix(Text)
   | bad_extension_label
+  | bad_note_wording(Text)
   | bad_pattern(Text, MaskError)
   | national_mismatch(Text)
   | national_lacks_prefix(Text)
@@ -77,6 +82,8 @@ PlanError is Shown {
       :repeated_region(region) => "the region \"{region}\" already has a plan"
       :bad_prefix(prefix) => "the prefix \"{prefix}\" must be digits alone"
       :bad_extension_label => "its extension label needs a letter or a sign such as #, and no digit"
+      :bad_note_wording(source) =>
+        "its note wording \"{source}\" needs exactly one %, a letter and no digit"
       :bad_pattern(source, error) => "can't read \"{source}\": {error}"
       :national_mismatch(source) =>
         "\"{source}\" must fit its pattern's digits, with or without the domestic prefix"
