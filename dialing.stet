@@ -12,7 +12,7 @@ import ./core/entry { Entry, keeps_ending, without_separators }
 import ./core/forms
 import ./core/layout { Draft, Gap, Written, digits_in, laid_out, locates }
 import ./core/mask
-import ./core/note
+import ./core/note { Wording }
 import ./core/number as numbers
 import ./core/plan as plans
 import ./core/reading { Route, check_plausible }
@@ -38,7 +38,11 @@ pub data Location {
 }
 
 // Numbering plans that have been checked. Make one and keep it.
-pub type Plans { countries: List<Country> }
+pub type Plans {
+  countries: List<Country>,
+  // The default wording and the plans' own, once each.
+  wordings: List<Wording> = [note.default_wording],
+}
   claim every j, later in @countries {
     every i in 0..j { @countries[i].is_apart_from(later) }
   }
@@ -76,6 +80,7 @@ fn Plans.add(edit self, plan: Plan) fails PlanProblem {
     if @country_at(region) is not none { fail :repeated_region(region) }
   }
 
+  @wordings.push_unique(country.note_wording)
   @countries.push(country)
 }
 
@@ -409,7 +414,7 @@ pub fn Plans.format_partial(self, typed: Str, reader: Location, cursor: Size? = 
 }
 
 // Reads a finished number, as `format` writes it or as someone at `writer` would type it. A note at
-// the end, such as "(GB only)", takes the place of `writer`.
+// the end, such as "(GB only)" or one in any plan's wording, takes the place of `writer`.
 pub fn Plans.parse(self, text: Str, writer: Location = Location {}) -> Number fails NumberError {
   // If the number's plan has patterns, one of them has room for all its digits.
   claim if succeeds and @country_of(result) is some(own) and not own.rules.is_empty() {
@@ -450,11 +455,36 @@ fn Plans.source_of(self, text: Str, writer: Location) -> (Str, read Country?, St
 
   claim if result.1 is some(home) { @countries.has(home) }
 
-  if note.cut(text) is some(noted) and @country_listing(noted.regions) is some(home) {
-    return (noted.before, home, "")
+  if @cut_note(text) is some((before, home)) { return (before, home, "") }
+  (text, @country_at(writer.region), writer.area_code)
+}
+
+// Returns what comes before a note in any wording, and the plan that lists its regions.
+fn Plans.cut_note(self, text: Str) -> (Str, read Country)? {
+  from self, text
+
+  claim if result is some((_, home)) { @countries.has(home) }
+
+  // This spares most texts a search of all the wordings.
+  (_, ending) = unicode.split_suffix_where(text, char => not char.is_digit())
+  if not ending.has(')') { return none }
+
+  var found: (Str, read Country)? = none
+  for wording in @wordings {
+    noted = wording.cut(text) else continue
+    home = @country_listing(noted.regions) else continue
+    if found is some((before, other)) {
+      // Asking again is better than saving a stranger's number.
+      if other.code != home.code { return none }
+
+      // A note that has brackets of its own can end like a shorter one.
+      if before.size <= noted.before.size { continue }
+    }
+
+    found = (noted.before, home)
   }
 
-  (text, @country_at(writer.region), writer.area_code)
+  found
 }
 
 // These are in lower case, with no separators. The plans' own labels count too.

@@ -8,6 +8,8 @@ import ./plan { Region }
 // What a note has on each side of its regions.
 pub data Wording { before: Gap, after: Gap }
 
+pub const default_wording = Wording { before: "", after: " only" }
+
 // Whether this is what's on each side of the source's one "%".
 pub spec fn Wording.follows(self, source: Str) -> Bool {
   source.bytes == @before.bytes + "%".bytes + @after.bytes
@@ -44,13 +46,50 @@ proof fn joined_has_no_digit(regions: [Region]) {
 // A text that ends with a note. Its regions may be any words.
 pub data Noted { before: Str, regions: List<Str> }
 
-// Returns none unless the text ends with a note, apart from separators.
-pub fn cut(text: Str) -> Noted? {
-  (before, opened) = text.cut_last('(')
-  (words, after) = (try opened).cut(')')
-  if is_mark(try after) { return none }
+// Returns none unless the text ends with a note in this wording, apart from separators.
+pub fn Wording.cut(self, text: Str) -> Noted? {
+  from text
 
-  (listed, last_word) = unicode.split_suffix_where(unicode.trim(words), char => not char.is_space())
-  if not last_word.equals_no_case_ascii("only") { return none }
+  // The note's brackets lie outside the wording's own, which needn't be in pairs.
+  var before = text
+  for _ in 0..=@count("(") { before = before[..try before.find_last('(')] }
+  opened = try text.last_bytes(text.size - before.size).strip_prefix("(")
+  var after = opened
+  for _ in 0..=@count(")") { after = try after.cut(')').1 }
+  inside = try opened.first_bytes(opened.size - after.size).strip_suffix(")")
+
+  listed = try strip_words(try strip_words(inside, @before, :start), @after, :end)
+  if is_mark(after) { return none }
   Noted { before, regions: listed.split(',').map(region => unicode.trim(region)) }
+}
+
+fn Wording.count(self, part: Str) -> Int { @before.count(part) + @after.count(part) }
+
+type Side = start | end
+
+// Takes words off one side of a text, in either case. Of their spaces, the text only needs one that
+// parts them from the rest.
+fn strip_words(text: Str, words: Str, side: Side) -> Str? {
+  from text
+
+  var rest = text, wanted = words, needs_space = false
+  while next_from(side, edit wanted) is some(char) {
+    needs_space = char.is_space() and rest.size < text.size
+    if char.is_space() { continue }
+    var found = try next_from(side, edit rest)
+    while found.is_space() { found = try next_from(side, edit rest) }
+    if folded(found) != folded(char) { return none }
+  }
+
+  if needs_space and not (try next_from(side, edit rest)).is_space() { return none }
+  rest
+}
+
+fn next_from(side: Side, edit text: Str) -> Char? {
+  if side == :start { text.next_char() } else { text.next_back() }
+}
+
+// A field turns a full-width plus into an ASCII one, even in a note.
+fn folded(char: Char) -> Char {
+  if char == '＋' { '+' } else { unicode.fold_char(char) }
 }
