@@ -119,7 +119,7 @@ fn Plans.rule_of(self, number: Number) -> read Rule? {
 }
 
 // Writes a number the way that it's dialed from the reader's location. If it can't be dialed from
-// there, a note says where it can.
+// there, a note in the reader's wording says where it can.
 pub fn Plans.format(self, number: Number, reader: Location) -> Text {
   claim digits_in(result) == @dialed(number, reader, @form(number, reader)) + number.extension.bytes
 
@@ -135,7 +135,7 @@ pub fn Plans.format(self, number: Number, reader: Location) -> Text {
 
   // Whoever can't dial the number is told so, and for anyone else nothing follows its digits.
   claim if @is_out_of_reach(number, reader) {
-    result.ends_with(" only)")
+    result.bytes.ends_with(@wording_for(reader).after.bytes + ")".bytes)
   } else {
     result.bytes.last() is not some(last) or last.is_digit()
   }
@@ -152,10 +152,23 @@ pub fn Plans.format(self, number: Number, reader: Location) -> Text {
   prove if @is_unmatched(number) { written.text.contains(number.digits) }
 
   if form == :restricted and @rule_of(number) is some(rule) {
-    return written.text + note.write(rule.only_in)
+    return written.text + @wording_for(reader).write(rule.only_in)
   }
 
   written.text
+}
+
+fn Plans.wording_for(self, reader: Location) -> Wording {
+  // The claims on `format` go by this answer, so it needs claims of its own.
+  claim every country in @countries {
+    if country.lists(reader.region) { result == country.note_wording }
+  }
+
+  claim if (every country in @countries { not country.lists(reader.region) }) {
+    result.follows("% only")
+  }
+
+  @country_at(reader.region)?.note_wording else note.default_wording
 }
 
 // Whether the number's pattern lists regions, and the reader is in none of them.
@@ -167,7 +180,7 @@ spec fn Plans.is_out_of_reach(self, number: Number, reader: Location) -> Bool {
 
 spec fn Plans.note_for(self, number: Number, reader: Location) -> [u8] {
   if @is_out_of_reach(number, reader) and @rule_of(number) is some(rule) {
-    note.write(rule.only_in).bytes
+    @wording_for(reader).write(rule.only_in).bytes
   } else {
     []
   }

@@ -29,12 +29,13 @@ pub fn Wording.parse(source: Str) -> Wording? {
   Wording { before: try Gap.of(before), after: try Gap.of(after) }
 }
 
-pub fn write(regions: [Region]) -> Text {
-  claim result.bytes == " (".bytes + regions.join(", ").bytes + " only)".bytes
+pub fn Wording.write(self, regions: [Region]) -> Text {
+  claim result.bytes
+    == " (".bytes + @before.bytes + regions.join(", ").bytes + @after.bytes + ")".bytes
   claim digits_in(result).is_empty()
 
   proof joined_has_no_digit(regions)
-  " (" + regions.join(", ") + " only)"
+  " (" + @before + regions.join(", ") + @after + ")"
 }
 
 proof fn joined_has_no_digit(regions: [Region]) {

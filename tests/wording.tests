@@ -1,6 +1,7 @@
 // Notes in the reader's language.
 
-import dialing { Number, Pattern, Plan, PlanError, Plans }
+import dialing { Form, Number, Pattern, Plan, PlanError, Plans }
+import json
 import ../samples { anywhere, at, plan_nine, service }
 
 fn worded_world(german: Str = "nur %") -> Plans {
@@ -131,4 +132,70 @@ test "a note that could mean two plans is refused" {
   ])
 
   expect plans.parse("112 (aus)", each(anywhere, at("US"), at("AU"))) fails :not_digits
+}
+
+test "a note is in the wording of the reader's plan" {
+  freephone = Number("44", "8001234567")
+  (number, reader, form, text) = each(
+    (freephone, at("DE"), Form.restricted, "0800 123 4567 (nur GB)"),
+    (
+      Number("44", "8001234567", "12"),
+      at("DE"),
+      Form.restricted,
+      "0800 123 4567 Durchwahl 12 (nur GB)",
+    ),
+    (freephone, at("JP"), Form.restricted, "0800 123 4567 (GBのみ)"),
+    (Number("1", "911"), at("de"), Form.restricted, "911 (nur US, CA)"),
+    (Number("1", "911"), at("GB"), Form.restricted, "911 (US, CA only)"),
+    (Number("49", "116117"), at("US"), Form.restricted, "116 117 (DE only)"),
+    (Number("49", "116117"), at("FR"), Form.restricted, "116 117 (DE only)"),
+    (Number("49", "116117"), anywhere, Form.restricted, "116 117 (DE only)"),
+    (Number("49", "116117"), at("DE"), Form.national, "116 117"),
+    (Number("7", "8001234567"), at("KZ"), Form.restricted, "8 800 123-45-67 (только RU)"),
+    (Number("7", "8001234567"), at("RU"), Form.national, "8 800 123-45-67"),
+    (Number("49", "30123456"), at("JP"), Form.international, "010 49 30 123456"),
+  )
+
+  expect worded_world().format(number, reader) == text
+  expect worded_world().form(number, reader) == form
+}
+
+test "any wording is written as it's supplied, and reads back, even from a field" {
+  wording = each(
+    " nur  % ",
+    "nur (%)",
+    "% (gratis)",
+    "nur % :)",
+    "nur % :(",
+    "(% only",
+    "a) (% only",
+    "% only)",
+    "nur, leider, %",
+    "%, CA only",
+    "nur%",
+    "nur\n%.",
+    "\u{200f}فقط %",
+    "（%のみ＋）",
+  )
+
+  plans = worded_world(wording)
+  number = Number("44", "8001234567", "12")
+  text = plans.format(number, at("DE"))
+  expect text == "0800 123 4567 Durchwahl 12 ({wording.replace("%", "GB")})"
+  for writer in [anywhere, at("US"), at("DE")] {
+    expect plans.parse(text, writer) == number
+    expect plans.parse(plans.format_partial(text, writer).text, writer) == number
+  }
+}
+
+test "a plan's JSON can have a wording" {
+  (field, note) = each((`, "note_wording": "Nur in %!"`, "(Nur in GB!)"), ("", "(GB only)"))
+  source = `[{"country_code": "49", "regions": ["DE"]`
+    + field
+    + `},`
+    + `{"country_code": "44", "regions": ["GB"], "domestic_prefix": "0",`
+    + `"patterns": [{"digits": "800 xxx xxxx", "only_in": ["GB"]}]}]`
+
+  plans = Plans(json.decode_strict<List<Plan>>(source))
+  expect plans.format(Number("44", "8001234567"), at("DE")) == "0800 123 4567 {note}"
 }
