@@ -13,6 +13,7 @@ import ./core/forms
 import ./core/layout { Draft, Gap, Written, digits_in, laid_out, locates }
 import ./core/mask
 import ./core/note { Wording }
+import ./core/note_index { NoteIndex }
 import ./core/number as numbers
 import ./core/plan as plans
 import ./core/reading { Route, check_plausible }
@@ -41,7 +42,8 @@ pub data Location {
 pub type Plans {
   countries: List<Country>,
   // The default wording and the plans' own, once each.
-  wordings: List<Wording> = [note.default_wording],
+  wordings: List<Wording>,
+  notes: NoteIndex,
 }
   claim every j, later in @countries {
     every i in 0..j { @countries[i].is_apart_from(later) }
@@ -53,7 +55,7 @@ pub fn Plans.new(supplied: [Plan]) -> Plans fails PlanError {
       and every i, plan in supplied { result.countries[i].follows(plan) }
   }
 
-  var checked = Plans { countries: [] }
+  var checked = Plans { countries: [], wordings: [note.default_wording], notes: NoteIndex() }
   for plan in supplied {
     checked.add(plan) catch problem { fail PlanError { country_code: plan.country_code, problem } }
   }
@@ -78,6 +80,14 @@ fn Plans.add(edit self, plan: Plan) fails PlanProblem {
 
   for region in plan.regions {
     if @country_at(region) is not none { fail :repeated_region(region) }
+  }
+
+  // A reader with no region is outside every limited number's regions.
+  @notes.add(country, note.default_wording, [""])
+  @notes.add(country, country.note_wording, country.regions)
+  for other in @countries {
+    @notes.add(country, other.note_wording, other.regions)
+    @notes.add(other, country.note_wording, country.regions)
   }
 
   @wordings.push_unique(country.note_wording)
@@ -478,9 +488,17 @@ fn Plans.cut_note(self, text: Str) -> (Str, read Country)? {
 
   claim if result is some((_, home)) { @countries.has(home) }
 
-  // This spares most texts a search of all the wordings.
-  (_, ending) = unicode.split_suffix_where(text, char => not char.is_digit())
+  (number, ending) = unicode.split_suffix_where(text, char => not char.is_digit())
   if not ending.has(')') { return none }
+  code = @notes.codes.get(ending) else return @cut_typed_note(text)
+  (number, try @countries.first_where(country => country.code == code))
+}
+
+// The same, for a note that isn't just as `format` writes it.
+fn Plans.cut_typed_note(self, text: Str) -> (Str, read Country)? {
+  from self, text
+
+  claim if result is some((_, home)) { @countries.has(home) }
 
   var found: (Str, read Country)? = none
   for wording in @wordings {

@@ -63,6 +63,7 @@ pub type PlanProblem =
   | bad_prefix(Text)
   | bad_extension_label
   | bad_note_wording(Text)
+  | clashing_note(Text)
   | bad_pattern(Text, MaskError)
   | national_mismatch(Text)
   | national_lacks_prefix(Text)
@@ -84,6 +85,7 @@ PlanError is Shown {
       :bad_extension_label => "its extension label needs a letter or a sign such as #, and no digit"
       :bad_note_wording(source) =>
         "its note wording \"{source}\" needs exactly one %, a letter and no digit"
+      :clashing_note(note) => "the wordings would give the note \"{note}\" to numbers of two plans"
       :bad_pattern(source, error) => "can't read \"{source}\": {error}"
       :national_mismatch(source) =>
         "\"{source}\" must fit its pattern's digits, with or without the domestic prefix"

@@ -199,3 +199,50 @@ test "a plan's JSON can have a wording" {
   plans = Plans(json.decode_strict<List<Plan>>(source))
   expect plans.format(Number("44", "8001234567"), at("DE")) == "0800 123 4567 {note}"
 }
+
+// A plan whose 112 is limited to its one region.
+fn emergency_plan(country_code: Str, region: Str, note_wording: Str = "% only") -> Plan {
+  Plan { country_code, regions: [region], note_wording, patterns: [service("112", [region])] }
+}
+
+test "plans are refused if two of them would get the same note, in any order" {
+  (first, second, note) = each(("A%", "%S", "(AUS)"), ("AU, %", "%, US", "(AU, US)"))
+  var plans = [
+    emergency_plan("1", "US"),
+    emergency_plan("61", "AU"),
+    emergency_plan("49", "DE", first),
+    emergency_plan("33", "FR", second),
+  ]
+
+  plans.swap(each(0..4), each(0..4))
+  last = plans[3].country_code
+  expect Plans(plans) fails PlanError { country_code: last, problem: :clashing_note(note) }
+}
+
+test "a wording can clash with the default one" {
+  expect Plans([
+    emergency_plan("1", "US", "nur %"),
+    emergency_plan("61", "AUS", "A% only"),
+  ]) fails PlanError { country_code: "61", problem: :clashing_note("(AUS only)") }
+}
+
+test "notes that are only alike are allowed, and each reads back" {
+  (american, australian) = each(
+    // The notes are "(aUS)" and "(AUs)".
+    ("%s", "a%"),
+    // Nobody sees "(AUS)", since a reader gets no note for their own 112.
+    ("A%", "%S"),
+    // "(AUS)" is US, though it would be AU in the wording of the plan that has no readers.
+    ("% only", "A%"),
+  )
+
+  plans = Plans([
+    emergency_plan("1", "US", american),
+    emergency_plan("61", "AU", australian),
+    Plan { country_code: "800", regions: [], note_wording: "%S" },
+  ])
+
+  number = Number(each("1", "61"), "112")
+  text = plans.format(number, at(if number.country_code == "1" { "AU" } else { "US" }))
+  expect plans.parse(text, each(anywhere, at("US"), at("AU"))) == number
+}
