@@ -38,6 +38,14 @@ table Label | written: Str {
   dashed    | "-(p)-"
 }
 
+table Phrase | wording: Str {
+  usual      | "% only"
+  leading    | "nur %"
+  unspaced   | "%のみ"
+  around     | "Только в %!"
+  bracketed  | "% (free, or not) :)"
+}
+
 type Few = Int where 0 <= it <= 2
 
 // Every number can be dialed in ZZ, and only some in its plan's other region, XX.
@@ -69,11 +77,18 @@ data Sample {
   domestic: Prefix,
   keeps_prefix: Bool,
   label: Label,
+  phrase: Phrase,
   neighbor: Neighbor,
 }
 
 // The plan for the code 81 and the region YY. Its pattern shows if it's used for another's number.
-data Neighbor { exit: Prefix, keeps_prefix: Bool, label: Label, is_listed_first: Bool }
+data Neighbor {
+  exit: Prefix,
+  keeps_prefix: Bool,
+  label: Label,
+  phrase: Phrase,
+  is_listed_first: Bool,
+}
 
 fn Neighbor.plan(self) -> Plan {
   Plan {
@@ -83,6 +98,7 @@ fn Neighbor.plan(self) -> Plan {
     domestic_prefix: "5",
     keeps_prefix_abroad: @keeps_prefix,
     extension_label: @label.written,
+    note_wording: @phrase.wording,
     patterns: [Pattern { digits: "x/?????" }],
   }
 }
@@ -115,6 +131,7 @@ fn Sample.plans(self) -> Plans {
     domestic_prefix: @domestic.digits,
     keeps_prefix_abroad: @keeps_prefix,
     extension_label: @label.written,
+    note_wording: @phrase.wording,
     patterns,
   }
 
@@ -202,15 +219,21 @@ fn Sample.at_home(self, digits: Str, area_code: Str, prefers_plus: Bool = false)
 }
 
 // The note for a reader outside the plan, which is empty unless the number is limited.
-fn Sample.note(self, digits: Str) -> Text {
+fn Sample.note(self, digits: Str, phrase: Phrase = :usual) -> Text {
   index = @winner(digits) else return ""
   limit = @shapes[index].limit else return ""
-  " ({limit.regions} only)"
+  " ({phrase.wording.replace("%", limit.regions)})"
 }
 
 // What a reader outside the plan sees, if their calls abroad have this start.
-fn Sample.away(self, start: Str, digits: Str, extension: Str = "") -> Text {
-  note = @note(digits)
+fn Sample.away(
+  self,
+  start: Str,
+  digits: Str,
+  extension: Str = "",
+  phrase: Phrase = :usual,
+) -> Text {
+  note = @note(digits, phrase)
   number = if note.is_empty() {
     start + @abroad(digits)
   } else {
@@ -230,7 +253,7 @@ test "formatting agrees with the model" (sample: Sample, keys: [Key; 6], area: K
     expect plans.format(number, home) == sample.at_home(digits, area.digit)
     expect plans.format(number, Location { ..home, region: "XX" })
       == if sample.note(digits) == " (ZZ only)" {
-        sample.away("+", digits)
+        sample.away("+", digits, phrase: sample.phrase)
       } else {
         sample.at_home(digits, area.digit)
       }
@@ -245,7 +268,7 @@ test "each reader gets their own exit prefix and label" (
   plans = sample.plans()
   home = Location { region: "ZZ", area_code: area.digit }
   away = Location { region: "YY", area_code: area.digit }
-  Neighbor { exit, label, .. } = sample.neighbor
+  Neighbor { exit, label, phrase, .. } = sample.neighbor
   start = exit.leaving()
   for size in 1..=6 {
     digits = spelled(keys[..size])
@@ -253,9 +276,9 @@ test "each reader gets their own exit prefix and label" (
     expect plans.format(number, home)
       == "{sample.at_home(digits, area.digit)}{sample.label.written}07"
     expect plans.format(number, Location {}) == sample.away("+", digits, " ext. 07")
-    expect plans.format(number, away) == sample.away(start, digits, "{label.written}07")
+    expect plans.format(number, away) == sample.away(start, digits, "{label.written}07", phrase)
     expect plans.format(number, Location { ..away, prefers_plus: true })
-      == sample.away("+", digits, "{label.written}07")
+      == sample.away("+", digits, "{label.written}07", phrase)
 
     // These codes have no plan, though each starts like one that does.
     for code in ["8", "91", "811"] {
@@ -273,7 +296,7 @@ test "a field keeps each form's extension apart" (sample: Sample, keys: [Key; 6]
       reader = Location { region, area_code: area.digit }
       alone = plans.format_partial(plans.format(Number("9", number.digits), reader), reader)
       whole = plans.format_partial(plans.format(number, reader), reader)
-      note = if region == "YY" { sample.note(number.digits) } else { "" }
+      note = if region == "YY" { sample.note(number.digits, sample.neighbor.phrase) } else { "" }
       expect whole.text == "{try alone.text.strip_suffix(note)}{label.written}01{note}"
     }
   }

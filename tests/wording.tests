@@ -246,3 +246,53 @@ test "notes that are only alike are allowed, and each reads back" {
   text = plans.format(number, at(if number.country_code == "1" { "AU" } else { "US" }))
   expect plans.parse(text, each(anywhere, at("US"), at("AU"))) == number
 }
+
+// What a wording could have that's likeliest to be mistaken for another part of a note.
+table Piece | written: Str {
+  a         | "A"
+  b         | "B"
+  small_a   | "a"
+  comma     | ", "
+  open      | "("
+  close     | ")"
+  only      | " only"
+}
+
+data Awkward { before: [Piece?; 2], after: [Piece?; 2] }
+
+fn Awkward.wording(self) -> Text {
+  wording =
+    [@before, @after].map(side => side.map(piece => piece?.written else "").join("")).join("%")
+  if wording.bytes.any(byte => byte.is_letter()) { wording } else { wording.replace("%", "%A") }
+}
+
+test "plans are refused just when two numbers would share a text, or else each reads back" (
+  awkward: [Awkward; 5],
+) {
+  regions = ["A", "B", "AA", "AB", "BA"]
+  supplied = List.filled_by(5, i => emergency_plan("{i}", regions[i], awkward[i].wording()))
+  var shown = List<(Text, Number, Text)>()
+  for own in supplied {
+    number = Number(own.country_code, "112")
+    shown.push(("", number, "112 ({own.regions[0]} only)"))
+    for other in supplied {
+      if other == own { continue }
+      shown.push(
+        (other.regions[0], number, "112 ({other.note_wording.replace("%", own.regions[0])})")
+      )
+    }
+  }
+
+  if shown.any(
+    ((_, number, text)) => shown.any(((_, other, its)) => its == text and other != number)
+  ) {
+    expect Plans(supplied) fails PlanError { problem: :clashing_note(_), .. }
+    return
+  }
+
+  plans = Plans(supplied)
+  for (region, number, text) in shown {
+    expect plans.format(number, at(region)) == text
+    for writer in ["", "A", region] { expect plans.parse(text, at(writer)) == number }
+  }
+}
