@@ -48,6 +48,7 @@ pub type Plans {
   claim every j, later in @countries {
     every i in 0..j { @countries[i].is_apart_from(later) }
   }
+  claim @notes.is_complete(@countries)
 
 pub fn Plans.new(supplied: [Plan]) -> Plans fails PlanError {
   claim if succeeds {
@@ -82,14 +83,7 @@ fn Plans.add(edit self, plan: Plan) fails PlanProblem {
     if @country_at(region) is not none { fail :repeated_region(region) }
   }
 
-  // A reader with no region is outside every limited number's regions.
-  @notes.add(country, note.default_wording, [""])
-  @notes.add(country, country.note_wording, country.regions)
-  for other in @countries {
-    @notes.add(country, other.note_wording, other.regions)
-    @notes.add(other, country.note_wording, country.regions)
-  }
-
+  @notes.add(country, @countries)
   @wordings.push_unique(country.note_wording)
   @countries.push(country)
 }
@@ -148,6 +142,11 @@ pub fn Plans.format(self, number: Number, reader: Location) -> Text {
     result.bytes.ends_with(@wording_for(reader).after.bytes + ")".bytes)
   } else {
     result.bytes.last() is not some(last) or last.is_digit()
+  }
+
+  // A note comes right after a digit.
+  claim if @is_out_of_reach(number, reader) {
+    result.get(result.size - @note_for(number, reader).size - 1) is some(last) and last.is_digit()
   }
 
   // A number that matches no pattern has its digits side by side.
@@ -344,6 +343,45 @@ pub proof fn restricted_is_as_in_its_regions(
     == if world.has_national_form(number) { :national } else { :international }
 }
 
+// Wherever a restricted form is read, it loses just its note, and is read in its number's plan.
+pub proof fn note_leads_home(world: Plans, number: Number, reader: Location, writer: Location) {
+  require world.is_out_of_reach(number, reader)
+
+  spec text = world.format(number, reader)
+  spec source = world.source_of(text, writer)
+  claim source.0.bytes + world.note_for(number, reader) == text.bytes
+  claim source.1?.code == number.country_code and source.2.is_empty()
+
+  note_is_indexed(world, number, reader)
+  spec ending = world.note_for(number, reader)
+  prove every byte in ending { not byte.is_digit() }
+  prove text.bytes.ends_with(ending)
+  prove text.size > ending.size and text[text.size - ending.size - 1].is_digit()
+  prove note.split_after_digits(text).1.size == ending.size
+  prove note.split_after_digits(text).1.bytes == ending
+  prove world.notes.codes.get(note.split_after_digits(text).1) == number.country_code
+}
+
+proof fn note_is_indexed(world: Plans, number: Number, reader: Location) {
+  require world.is_out_of_reach(number, reader)
+
+  claim world.rule_of(number) is some(rule)
+    and world.notes.codes.get(world.wording_for(reader).write(rule.only_in)) == number.country_code
+
+  if world.country_of(number) is some(home) and world.rule_of(number) is some(rule) {
+    prove home.rules.has(rule)
+    if world.country_at(reader.region) is some(own) {
+      prove own.regions.any(region => rule.excludes(region))
+      prove world.notes.covers(home, own.note_wording, own.regions)
+      prove world.notes.codes.get(own.note_wording.write(rule.only_in)) == home.code
+    } else {
+      prove rule.excludes("")
+      prove world.notes.covers(home, note.default_wording, [""])
+      prove world.notes.codes.get(note.default_wording.write(rule.only_in)) == home.code
+    }
+  }
+}
+
 spec fn Plans.is_service(self, number: Number) -> Bool { @rule_of(number)?.is_service else false }
 
 fn Plans.shortest_form(self, number: Number, reader: Location) -> (Form, Draft) {
@@ -488,7 +526,15 @@ fn Plans.cut_note(self, text: Str) -> (Str, read Country)? {
 
   claim if result is some((_, home)) { @countries.has(home) }
 
-  (number, ending) = unicode.split_suffix_where(text, char => not char.is_digit())
+  // A note that `format` writes leads to the plan that it's written for.
+  claim every home in @countries {
+    (written, last) = note.split_after_digits(text)
+    if last.ends_with(")") and @notes.codes.get(last) == home.code {
+      result is some((before, found)) and before == written and found == home
+    }
+  }
+
+  (number, ending) = note.split_after_digits(text)
   if not ending.has(')') { return none }
   code = @notes.codes.get(ending) else return @cut_typed_note(text)
   (number, try @countries.first_where(country => country.code == code))

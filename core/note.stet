@@ -44,6 +44,16 @@ proof fn joined_has_no_digit(regions: [Region]) {
   if regions.size > 1 { joined_has_no_digit(regions[..regions.size - 1]) }
 }
 
+// Splits a text after its last digit, which is where `format` starts a note.
+pub fn split_after_digits(text: Str) -> (Str, Str) {
+  claim text.bytes == result.0.bytes + result.1.bytes
+  claim result.0.bytes.last() is not some(last) or last.is_digit()
+  claim every byte in result.1.bytes { not byte.is_digit() }
+
+  last = text.bytes.find_last_where(byte => byte.is_digit()) else return ("", text)
+  (text[..last + 1], text[last + 1..])
+}
+
 // A text that ends with a note. Its regions may be any words.
 pub data Noted { before: Str, regions: List<Str> }
 

@@ -3,17 +3,58 @@
 
 import ./country { Country }
 import ./layout { Digits }
-import ./note { Wording }
+import ./note { Wording, default_wording }
 import ./plan { PlanProblem }
 
 pub type NoteIndex { pub readonly codes: Map<Text, Digits> }
 
 pub fn NoteIndex.new() -> NoteIndex { NoteIndex { codes: Map() } }
 
+// Whether each note that readers in these regions get for a country's numbers leads to it.
+pub spec fn NoteIndex.covers(self, home: Country, wording: Wording, readers: [Text]) -> Bool {
+  every rule in home.rules {
+    if readers.any(region => rule.excludes(region)) {
+      @codes.get(wording.write(rule.only_in)) == home.code
+    }
+  }
+}
+
+// Whether it has every reader's note for every number of these countries.
+pub spec fn NoteIndex.is_complete(self, countries: [Country]) -> Bool {
+  every home in countries {
+    @covers(home, default_wording, [""])
+      and every other in countries { @covers(home, other.note_wording, other.regions) }
+  }
+}
+
+// Adds the notes for a new country's numbers, and for its readers.
+pub fn NoteIndex.add(edit self, country: Country, earlier: [Country]) fails PlanProblem {
+  claim if (old self).is_complete(earlier) {
+    @is_complete(if succeeds { earlier + [country] } else { earlier })
+  }
+
+  // A reader with no region is outside every limited number's regions.
+  @add_notes(country, default_wording, [""])
+  @add_notes(country, country.note_wording, country.regions)
+  for at, other in earlier {
+    invariant every text, code in old @codes { @codes.get(text) == code }
+    invariant @covers(country, default_wording, [""])
+    invariant @covers(country, country.note_wording, country.regions)
+    invariant every done in earlier[..at] { @covers(country, done.note_wording, done.regions) }
+    invariant every done in earlier[..at] { @covers(done, country.note_wording, country.regions) }
+
+    @add_notes(country, other.note_wording, other.regions)
+    @add_notes(other, country.note_wording, country.regions)
+  }
+}
+
 // Adds the notes that readers in these regions get for a country's numbers. It fails if one is
 // already another country's, since a text with that note could be read as a stranger's number.
-pub fn NoteIndex.add(edit self, home: Country, wording: Wording, readers: [Text])
+fn NoteIndex.add_notes(edit self, home: Country, wording: Wording, readers: [Text])
     fails PlanProblem {
+  claim if succeeds { @covers(home, wording, readers) }
+  claim every text, code in old @codes { @codes.get(text) == code }
+
   for rule in home.rules {
     if not readers.any(region => rule.excludes(region)) { continue }
     text = wording.write(rule.only_in)

@@ -51,7 +51,7 @@ pub data Pattern {
 
 // A region that a number is limited to. Digits or signs in a note could be taken for something
 // else.
-pub type Region = Text where it.bytes.all(byte => byte.is_letter())
+pub type Region = Text where not it.is_empty() and it.bytes.all(byte => byte.is_letter())
 
 pub data PlanError { country_code: Text, problem: PlanProblem }
 
