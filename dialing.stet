@@ -359,7 +359,6 @@ pub proof fn note_leads_home(world: Plans, number: Number, reader: Location, wri
   prove text.size > ending.size and text[text.size - ending.size - 1].is_digit()
   prove note.split_after_digits(text).1.size == ending.size
   prove note.split_after_digits(text).1.bytes == ending
-  prove world.notes.codes.get(note.split_after_digits(text).1) == number.country_code
 }
 
 proof fn note_is_indexed(world: Plans, number: Number, reader: Location) {
@@ -369,15 +368,11 @@ proof fn note_is_indexed(world: Plans, number: Number, reader: Location) {
     and world.notes.codes.get(world.wording_for(reader).write(rule.only_in)) == number.country_code
 
   if world.country_of(number) is some(home) and world.rule_of(number) is some(rule) {
-    prove home.rules.has(rule)
     if world.country_at(reader.region) is some(own) {
       prove own.regions.any(region => rule.excludes(region))
-      prove world.notes.covers(home, own.note_wording, own.regions)
-      prove world.notes.codes.get(own.note_wording.write(rule.only_in)) == home.code
     } else {
       prove rule.excludes("")
       prove world.notes.covers(home, note.default_wording, [""])
-      prove world.notes.codes.get(note.default_wording.write(rule.only_in)) == home.code
     }
   }
 }
