@@ -78,20 +78,23 @@ fn Wording.count(self, part: Str) -> Int { @before.count(part) + @after.count(pa
 
 type Side = start | end
 
-// Takes words off one side of a text, in either case. Of their spaces, the text only needs one that
-// parts them from the rest.
+// Takes words off one side of a text, in either case. Spaces may come before a word but not inside
+// it, and the text only needs one that parts the words from the rest.
 fn strip_words(text: Str, words: Str, side: Side) -> Str? {
   from text
 
-  var rest = text, wanted = words, needs_space = false
+  var rest = text, wanted = words, is_between_words = true
   while next_from(side, edit wanted) is some(char) {
-    needs_space = char.is_space() and rest.size < text.size
-    if char.is_space() { continue }
-    var found = try next_from(side, edit rest)
-    while found.is_space() { found = try next_from(side, edit rest) }
-    if folded(found) != folded(char) { return none }
+    if not char.is_space() {
+      var found = try next_from(side, edit rest)
+      while is_between_words and found.is_space() { found = try next_from(side, edit rest) }
+      if folded(found) != folded(char) { return none }
+    }
+
+    is_between_words = char.is_space()
   }
 
+  needs_space = is_between_words and rest.size < text.size
   if needs_space and not (try next_from(side, edit rest)).is_space() { return none }
   rest
 }

@@ -105,6 +105,7 @@ test "other words are refused" {
     "911 (only)",
     "911 (US)",
     "911 (USonly)",
+    "911 (US on ly)",
     "911 (US, only)",
     "911 (US CA only)",
     "911 US only",

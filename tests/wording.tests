@@ -104,6 +104,7 @@ test "a wording's case and spaces don't matter" {
 test "words that are no plan's wording are refused" {
   ending = each(
     "(nurUS)",
+    "(n ur US)",
     "(US nur)",
     "(nur)",
     "(nur US, GB)",
