@@ -368,7 +368,7 @@ proof fn note_is_indexed(world: Plans, number: Number, reader: Location) {
     and world.notes.codes.get(world.wording_for(reader).write(rule.only_in)) == number.country_code
 
   if world.country_of(number) is some(home) and world.rule_of(number) is some(rule) {
-    if world.country_at(reader.region) is some(own) {
+    if world.country_at(reader.region) is some(own) and own.note_wording != note.default_wording {
       prove own.regions.any(region => rule.excludes(region))
     } else {
       prove rule.excludes("")

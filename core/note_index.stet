@@ -19,11 +19,16 @@ pub spec fn NoteIndex.covers(self, home: Country, wording: Wording, readers: [Te
   }
 }
 
+// The same for another country's readers, if they have a wording of their own.
+spec fn NoteIndex.covers_readers(self, home: Country, other: Country) -> Bool {
+  other.note_wording == default_wording or @covers(home, other.note_wording, other.regions)
+}
+
 // Whether it has every reader's note for every number of these countries.
 pub spec fn NoteIndex.is_complete(self, countries: [Country]) -> Bool {
   every home in countries {
     @covers(home, default_wording, [""])
-      and every other in countries { @covers(home, other.note_wording, other.regions) }
+      and every other in countries { @covers_readers(home, other) }
   }
 }
 
@@ -40,11 +45,17 @@ pub fn NoteIndex.add(edit self, country: Country, earlier: [Country]) fails Plan
     invariant every text, code in old @codes { @codes.get(text) == code }
     invariant @covers(country, default_wording, [""])
     invariant @covers(country, country.note_wording, country.regions)
-    invariant every done in earlier[..at] { @covers(country, done.note_wording, done.regions) }
-    invariant every done in earlier[..at] { @covers(done, country.note_wording, country.regions) }
+    invariant every done in earlier[..at] { @covers_readers(country, done) }
+    invariant every done in earlier[..at] { @covers_readers(done, country) }
 
-    @add_notes(country, other.note_wording, other.regions)
-    @add_notes(other, country.note_wording, country.regions)
+    // Notes in the default wording are already there.
+    if other.note_wording != default_wording {
+      @add_notes(country, other.note_wording, other.regions)
+    }
+
+    if country.note_wording != default_wording {
+      @add_notes(other, country.note_wording, country.regions)
+    }
   }
 }
 
