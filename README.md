@@ -48,7 +48,7 @@ demo/main.stet is a longer program, which reads its plans from JSON. Those are s
 A `Location` has a `region`, an `area_code` without the domestic prefix, and `prefers_plus`, which shows "+" in place of the exit prefix. Each may be left out.
 
 ## Plans
-There's one `Plan` for each country code, and it can be read from JSON. Besides the fields above, it has `keeps_prefix_abroad`, for a domestic prefix that foreign callers dial too, and `extension_label`, which is " ext. " by default and needs a letter or a sign such as "#".
+There's one `Plan` for each country code, and it can be read from JSON. Besides the fields above, it has `keeps_prefix_abroad`, for a domestic prefix that foreign callers dial too; `extension_label`, which is " ext. " by default and needs a letter or a sign such as "#"; and [`note_wording`](#the-note-in-the-readers-language), such as "nur %", which is "% only" by default.
 
 | A pattern's field | Example | Meaning |
 |-|-|-|
@@ -97,6 +97,33 @@ fn main() {
 - **After a country code,** these numbers are read like any other, so a stored "+44 116 123" still works.
 - **A note** makes `parse` read the text in the plan that has all the note's regions, with no area code. It may be in either case, and the number needn't be limited. `format_partial` doesn't act on one. It keeps a note that's pasted, but one that's typed key by key loses its opening bracket, and `parse` then refuses it.
 
+### The note in the reader's language
+A plan's `note_wording` is the text inside the note's brackets, with "%" where the regions go. It comes from the reader's plan, and a reader with no plan gets "% only".
+
+```stet
+import phone/dialing { Location, Number, Pattern, Plan, Plans }
+
+fn main() {
+  plans = Plans([
+    Plan {
+      country_code: "44",
+      regions: ["GB"],
+      domestic_prefix: "0",
+      patterns: [Pattern { digits: "800 xxx xxxx", only_in: ["GB"] }],
+    },
+    Plan { country_code: "49", regions: ["DE"], note_wording: "nur %" },
+  ])
+
+  text = plans.format(Number("44", "8001234567"), Location { region: "DE" })
+  Console.print(text)  // 0800 123 4567 (nur GB)
+  Console.print(plans.format(plans.parse(text), Location {}))  // 0800 123 4567 (GB only)
+}
+```
+
+- **A wording needs** exactly one "%", at least one letter and no digit, of any script. Otherwise `Plans` fails with `:bad_note_wording`.
+- **`parse` reads a note in any plan's wording,** or in the default one, wherever the writer is. It only knows the wordings that it has now, so store the text for `Location {}`.
+- **Two plans' numbers can't share a note.** If "A%" with US and "%S" with AU would both be shown as "(AUS)", `Plans` fails with `:clashing_note`.
+
 ## Numbers that match no pattern
 `parse` accepts one only after a country code, which "+" or an exit prefix may lead. If its plan has any patterns, there are two refusals, and the first that applies is given. They judge the digits that are left once any prefix is dropped, without the extension.
 
@@ -111,7 +138,7 @@ These refusals have limits:
 
 ## What's proved
 For all plans, numbers and locations:
-- `Plans` keeps each plan's code, regions, prefixes and label as they were supplied, and each pattern's `only_in` and `service`. A number gets the one plan with exactly its country code, and a reader the one that lists their region.
+- `Plans` keeps each plan's code, regions, prefixes, label and note wording as they were supplied, and each pattern's `only_in` and `service`. A number gets the one plan with exactly its country code, and a reader the one that lists their region.
 - The digits that `format` writes are exactly its form's prefixes, the subscriber's digits and the extension, in that order. A local form leaves out the reader's own area code and nothing else.
 - An extension comes right after the reader's label, which has no digit and is more than separators.
 - An international form starts with "+" or the reader's own exit prefix. It has the domestic prefix exactly when the plan keeps it abroad.
@@ -119,7 +146,9 @@ For all plans, numbers and locations:
 - `format` writes the separators that the chosen pattern has for that form, each before its digit. If no pattern matches, the subscriber's digits are side by side.
 - A national or local form goes only to a reader under the number's country code, and a local one only if the reader's area code is the whole of the number's.
 - No reader is given the same digits as the short form of two different numbers, leaving extensions aside. A short form never starts with the exit prefix, nor a local one with the domestic prefix.
-- A reader gets the restricted form exactly when the number is limited and they're in none of its regions. It ends with a note that lists those regions, and nothing follows the last digit of any other form. Its number is written just as for a reader in those regions who has no area code and prefers "+".
+- A reader gets the restricted form exactly when the number is limited and they're in none of its regions. It ends with a note that lists those regions, and nothing follows the last digit of any other form. Its number is written just as for a reader in those regions who has no area code and prefers "+". All of that holds whatever the wordings are.
+- A note is the wording of the reader's plan, or "% only" if they have none, with the regions in place of its "%".
+- Wherever `parse` is given a restricted form that `format` wrote, it takes off exactly the note, and reads the rest in the number's own plan, with no area code.
 - In its regions, a service number takes the national form, which is its own digits grouped by its pattern. Nowhere in its plan are those the digits of another number's short form.
 - `format_partial` keeps every typed digit, in order, and adds none. Each is at its reported position. The cursor comes after exactly the digits that it was after, and is never inside a character.
 - Once a letter or a sign follows a digit, `format_partial` keeps the rest of the text, so it never joins an extension to the number. Only digits and a full-width plus change there, to ASCII.
@@ -133,10 +162,11 @@ That the cursor you pass lies within the text is checked on every call.
 The proofs stop at these:
 - **Reading a pattern's text.** The proofs start from the digits and separators that were read. Reading them, keeping the patterns in order, checking `national` and `local` against `digits`, telling whether a national form has the prefix, and accepting a valid plan are tested.
 - **Which characters** count as separators, and the values of other scripts' digits.
+- **Which wordings are refused:** that one needs a letter and has no other script's digit, and that valid ones are accepted unless their notes clash.
 - **Using a short form whenever one will do,** and choosing between "+" and the exit prefix.
 - **How `format_partial` groups digits,** that it keeps a leading "+" and a prefix's brackets, what it does with text that starts with a letter or a sign, and where among separators it puts the cursor.
-- **The rest of `parse`:** which texts it accepts, which number and extension it reads from them, and which error it gives. That includes reading a note, and so that a whole restricted form reads back.
+- **The rest of `parse`:** which texts it accepts, which number and extension it reads from them, and which error it gives. That includes reading a note that isn't just as `format` writes it, and that a whole restricted form reads back.
 
-tests/model.tests generates pairs of plans, with overlapping patterns, limited and service numbers, and varied prefixes and labels. It compares `format` with a plain model, and checks that each form of a matching number reads back as that number, with its extension, and a restricted form from anywhere. After a country code, it compares `parse`'s number or refusal with a model too, and checks that passing through a field doesn't change it.
+tests/model.tests generates pairs of plans, with overlapping patterns, limited and service numbers, and varied prefixes, labels and wordings. It compares `format` with a plain model, and checks that each form of a matching number reads back as that number, with its extension, and a restricted form from anywhere. After a country code, it compares `parse`'s number or refusal with a model too, and checks that passing through a field doesn't change it. tests/wording.tests generates wordings that have brackets, commas and pieces of regions, and checks that plans are refused just when two would share a note.
 
 A number that matches no pattern may not read back, even from its "+" form: `parse` can refuse it, or take it for one that does match. To keep such a number exactly, store its `country_code`, `digits` and `extension`.
