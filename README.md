@@ -137,36 +137,51 @@ These refusals have limits:
 - **They miss a slip that leaves a number of an allowed start and length.** Under `30 xxxxx???`, "+49 30 123456-12" is read as 3012345612, even if 12 was meant as an extension.
 
 ## What's proved
-For all plans, numbers and locations:
-- `Plans` keeps each plan's code, regions, prefixes, label and note wording as they were supplied, and each pattern's `only_in` and `service`. A number gets the one plan with exactly its country code, and a reader the one that lists their region.
-- The digits that `format` writes are exactly its form's prefixes, the subscriber's digits and the extension, in that order. A local form leaves out the reader's own area code and nothing else.
-- An extension comes right after the reader's label, which has no digit and is more than separators.
-- An international form starts with "+" or the reader's own exit prefix. It has the domestic prefix exactly when the plan keeps it abroad.
-- A pattern matches exactly the numbers that have an allowed length, and an allowed digit in each place. If any match, the one that's chosen matches the fewest numbers of that length, and ties go as described above.
-- `format` writes the separators that the chosen pattern has for that form, each before its digit. If no pattern matches, the subscriber's digits are side by side.
-- A national or local form goes only to a reader under the number's country code, and a local one only if the reader's area code is the whole of the number's.
-- No reader is given the same digits as the short form of two different numbers, leaving extensions aside. A short form never starts with the exit prefix, nor a local one with the domestic prefix.
-- A reader gets the restricted form exactly when the number is limited and they're in none of its regions. It ends with a note that lists those regions, and nothing follows the last digit of any other form. Its number is written just as for a reader in those regions who has no area code and prefers "+". All of that holds whatever the wordings are.
-- A note is the wording of the reader's plan, or "% only" if they have none, with the regions in place of its "%".
-- Wherever `parse` is given a restricted form that `format` wrote, it takes off exactly the note, and reads the rest in the number's own plan, with no area code.
-- In its regions, a service number takes the national form, which is its own digits grouped by its pattern. Nowhere in its plan are those the digits of another number's short form.
-- `format_partial` keeps every typed digit, in order, and adds none. Each is at its reported position. The cursor comes after exactly the digits that it was after, and is never inside a character.
-- Once a letter or a sign follows a digit, `format_partial` keeps the rest of the text, so it never joins an extension to the number. Only digits and a full-width plus change there, to ASCII.
-- If a number's plan has patterns, `parse` never gives one that's longer than all of them allow, nor one that starts with the domestic prefix unless one of them can start that way. A service pattern counts only for a service number.
-- Once `parse` has found a plan and digits with no country code, it reads a service number from its own digits and from no others. With no area code, it reads a matching number from the digits of its national form. Finding that plan and those digits in a text is only tested.
-- No index or conversion can fail.
+These hold for all plans, numbers and locations. A *short form* is a national or a local one.
 
-That the cursor you pass lies within the text is checked on every call.
+**Plans and patterns**
+- `Plans` keeps each plan's code, regions, prefixes, label and note wording as they were supplied, and each pattern's `only_in` and `service`.
+- A number gets the one plan with exactly its country code, and a reader the one that lists their region.
+- A pattern matches exactly the numbers that have an allowed length, and an allowed digit in each place. If any match, the most specific one is chosen, and ties go as described above.
+
+**Writing a number**
+- The digits that `format` writes are exactly its form's prefixes, the subscriber's digits and the extension, in that order. A local form leaves out the reader's own area code and nothing else.
+- The separators are those that the chosen pattern has for that form, each before its digit. If no pattern matches, the subscriber's digits are side by side.
+- An extension comes right after the reader's label, which has none of the digits 0 to 9 and is more than separators.
+- An international form starts with "+" or the reader's own exit prefix. It adds the domestic prefix exactly when the plan keeps it abroad. A prefix that was left in the number's `digits` is shown like any other digit.
+- A short form goes only to a reader under the number's country code, and a local one only if the reader's area code is the whole of the number's.
+- No reader is given the same digits as the short form of two different numbers, leaving extensions aside. A short form never starts with the exit prefix, nor a local one with the domestic prefix.
+
+**Limited numbers and service numbers**
+- A reader gets the restricted form exactly when the number is limited and they're in none of its regions, whatever the wordings are. Its number is written just as for a reader in those regions who has no area code and prefers "+".
+- The restricted form ends with a note, and nothing follows the last digit of any other form. The note is the wording of the reader's plan, or "% only" if they have none, with the number's regions in place of its "%".
+- In its regions, a service number takes the national form, which is its own digits grouped by its pattern. Nowhere in its plan are those the digits of another number's short form.
+
+**Typing**
+- `format_partial` keeps every typed digit, in order, and adds none. Each is at its reported position. The cursor comes after exactly the digits that it was after, and is never inside a character.
+- Once a digit is followed by more than separators, such as "ext" or "#", the rest of the text is kept, so an extension there is never joined to the number. Only its digits and a full-width plus change, to ASCII. Separators alone don't protect an extension: "+49 30 123456-12" can become "+49 30 12345612".
+
+**Reading**
+- If a number's plan has patterns, `parse` never gives one that's longer than all of them allow. Nor does it give one that starts with the domestic prefix, unless one of them can start that way. A service pattern counts for that only if the number is a service number.
+- Three steps inside `parse` are proved, each by itself. That `parse` puts them together rightly, and returns their answer, is only tested.
+  - From a restricted form that `format` wrote, exactly the note is taken off. The number's own plan is chosen, with no area code, wherever the writer is.
+  - With no country code, a service number is read from its own digits, and from no others.
+  - With no country code and no area code, a number that matches a pattern is read from the digits of its national form.
+
+**Panics**
+- No index or conversion can fail, apart from two checks on every call of `format_partial`. It panics if the cursor that you pass is past the end of the text, or if a bug makes it count more digits before the cursor than in the whole text.
 
 ### What's only tested
 The proofs stop at these:
 - **Reading a pattern's text.** The proofs start from the digits and separators that were read. Reading them, keeping the patterns in order, checking `national` and `local` against `digits`, telling whether a national form has the prefix, and accepting a valid plan are tested.
-- **Which characters** count as separators, and the values of other scripts' digits.
-- **Which wordings are refused:** that one needs a letter and has no other script's digit, and that valid ones are accepted unless their notes clash.
+- **Which characters** count as separators, and which besides 0 to 9 count as digits, with what values. That includes refusing a label or a wording that has another script's digit.
+- **Which wordings are refused:** that one needs a letter, and that valid ones are accepted unless their notes clash.
 - **Using a short form whenever one will do,** and choosing between "+" and the exit prefix.
-- **How `format_partial` groups digits,** that it keeps a leading "+" and a prefix's brackets, what it does with text that starts with a letter or a sign, and where among separators it puts the cursor.
-- **The rest of `parse`:** which texts it accepts, which number and extension it reads from them, and which error it gives. That includes reading a note that isn't just as `format` writes it, and that a whole restricted form reads back.
+- **How `format_partial` groups digits,** that it keeps a leading "+" and a pasted prefix's brackets, what it does with text that starts with a letter or a sign, and where among separators it puts the cursor.
+- **The rest of `parse`:** which texts it accepts, which number and extension it reads from them, and which error it gives. So it's only tested that what `format` writes reads back, even a restricted form.
 
-tests/model.tests generates pairs of plans, with overlapping patterns, limited and service numbers, and varied prefixes, labels and wordings. It compares `format` with a plain model, and checks that each form of a matching number reads back as that number, with its extension, and a restricted form from anywhere. After a country code, it compares `parse`'s number or refusal with a model too, and checks that passing through a field doesn't change it. tests/wording.tests generates wordings that have brackets, commas and pieces of regions, and checks that plans are refused just when two would share a note.
+tests/model.tests generates pairs of plans, with overlapping patterns, limited and service numbers, and varied prefixes, labels and wordings. It compares `format` with a plain model, and checks that each form of a matching number reads back as that number, with its extension, and a restricted form from anywhere. After a country code, it compares `parse`'s number or refusal with a model too, and checks that passing through a field doesn't change it. That leaves out a prefix's brackets that are typed key by key, as in "+44 (0)". A field loses those, so `parse` may then refuse the number, or keep the prefix as part of it.
+
+tests/wording.tests generates wordings that have brackets, commas and pieces of regions, and checks that plans are refused just when two would share a note.
 
 A number that matches no pattern may not read back, even from its "+" form: `parse` can refuse it, or take it for one that does match. To keep such a number exactly, store its `country_code`, `digits` and `extension`.
