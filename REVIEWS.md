@@ -36,3 +36,36 @@ Each of these was seen, and follows the rules as they're written, but could hurt
 7. **A remark can be taken for a note.** "312 555 0123 (IT only)", written in the US about a help desk, is read as the Italian mobile 39 3125550123.
 8. **An extension after a separator joins the number.** "+49 30 123456-12" is read as 3012345612, and a field removes the dash.
 9. **A label can be invisible.** With U+FE0F as the label, 5550123 with the extension 12 looks like "555012312".
+
+## 2027-01-08, at 1411674
+The code is the same as in the review above, so its findings stand. This one looked elsewhere.
+
+### What was tried
+Everything went through a separate project that got the package by `stet add`. Unless a case says otherwise, the plans are the demo's.
+
+- `parse` against a new model of NOTES.md's rules, with and without a country code or an area code, for 266,000 texts under 4,400 generated plans. The number or the error always agreed. All 106,553 numbers that it accepted read back from the text to store, even those that matched no pattern.
+- The same texts pasted into a field. Formatting twice changed nothing, and a field never turned one number into another. It did change which texts are refused (gaps 2 and 6).
+- 52,000 local, national and international forms, pasted and typed key by key. A field showed each as `format` does, apart from the brackets that NOTES.md says it leaves out.
+- Every Unicode character between two digits. Digits' values agreed with Python's tables, which lack the newest 110.
+- By hand: Backspace from every cursor position in four numbers, Delete, vanity numbers, repeated and odd patterns, slips in JSON, and README.md's three examples.
+- Hostile labels and notes of a million characters, under 250 plans that each have their own label and wording. `parse` took at most 0.5 s. A pattern of 50,000 digits is checked in 0.3 s.
+
+### Bugs
+1. **A field can drop an opening bracket and keep the closing one.** It's only cosmetic, since no digit changes.
+   - Input: `format_partial("(800) FLOWERS", Location { region: "US" })`, or the same with "1 (800) FLOWERS".
+   - Right answer: both brackets or neither. They were typed as a pair, and no more typing can balance what's left.
+   - What it did: it showed "800) FLOWERS" and "1-800) FLOWERS".
+
+### For the owner to decide
+Each of these was seen, and follows the rules as they're written, but could hurt a user.
+
+1. **A pattern that another hides is accepted, and its `only_in` is ignored.** List the service pattern `911` once for US and once for CA, and a reader in Canada is told "911 (US only)". Add `800-xxx-xxxx`, only in US and CA, and a reader in GB is still told to dial "00 1 800-555-0123", since the demo has a narrower pattern for grouping.
+2. **One pattern that starts with `x` lets the domestic prefix into any number of its plan.** Give 81 the prefix 0 and the patterns `3 xxxx xxxx`, `xx xxx xxxx` and `xx xxxx xxxx`. "+81 03 1234 5678" is read as 0312345678, and in JP the unfinished "03 1234 567" as 031234567. "(0)3 1234 567" is refused, but accepted once it's been through a field. With `[1-9]` for each leading `x`, the first is read rightly and the second refused. README.md doesn't advise that.
+3. **An incomplete plan can lose a digit of a correctly written number.** Give 375 the prefix 8 and only `[1-4]x xxx-xx-xx`. "+375 820 123 4567" is read as 201234567, with no error. Only README.md's last paragraph hints at this. Its section on numbers that match no pattern says just that they can be turned away.
+4. **With an area code, whatever has a local number's length is taken as local.** In the area 406, the unfinished "(212) 555-0" is read as 4062125550, despite its brackets. In Berlin, "(30) 123456", with the prefix left out, is read as 3030123456.
+5. **A true note can change the number.** Add the service pattern `116 xxx` for GB. Written in the US, "011 44 116 123" is the helpline, but "011 44 116 123 (GB only)" is 44 1144116123, in Sheffield.
+6. **A field can spoil good text that's pasted.** In RU, `parse` reads "(843) 212-34-56", but a field makes it "8 (432) 123-45-6", which is refused. With no plan for 46, "+46 (0)8 123 456 78" becomes "+460812345678", which no longer shows that the 0 isn't dialed.
+7. **An area code that has the domestic prefix isn't refused.** Add `xxx xxxx???` for 49, with the local form `xxxx???`. With the area code "030", "123456" is read as 49 030123456.
+8. **A misspelled field in JSON can remove a limit.** `json.decode` skips `"onlyIn"`, so a reader in the US is told to dial "011 44 800 123 4567". The demo uses `json.decode_strict`, but README.md doesn't say to.
+9. **The Delete key sticks at a separator.** With the cursor at the start of "(406) 555-0123", or right after the "020" of "020 7946 0958", the field puts back what's deleted and leaves the cursor there. Backspace steps over it.
+10. **Some ordinary text is refused.** After a number, ", ext. 12" is read, but ", extension 12", ", x12", ", poste 12" and " ext: 12" aren't. Nor is a note whose accents are separate characters, such as "(chỉ GB)" with U+0309 under the wording "chỉ %".
