@@ -1,7 +1,7 @@
 # Notes
 
 ## Open questions
-- May plans be refused when each wording is valid, but two of them make the same note for different plans? "A%" with US and "%S" with AU both make "(AUS)", so "112 (AUS)" couldn't read back as both numbers. Today they're refused, to keep rule 11, even if the two plans' digits differ.
+None.
 
 ## Rules that must always hold
 1. No digit of my number is ever lost, added or moved, and my extension never runs into it.
@@ -27,7 +27,7 @@
 - A region that no plan lists gets the "+" form, or a limited number's restricted form. Regions are compared without regard to the case of A to Z. Other letters must be the same.
 - The extension's label comes from the reader's plan. A plan is refused if its label has a digit, or is only separators. Any other character will do, even one that can't be seen.
 - A note's wording is written exactly as supplied, with the regions in place of its "%". A reader with no plan gets "% only". A plan is refused unless its wording has exactly one "%", a letter of any script, and no digit of any script. A digit is a decimal one, so "²" and "一" are allowed.
-- Plans are refused if readers would be given exactly the same note for numbers of two different plans. The error names the last listed of the plans that it takes.
+- Plans are refused if readers would be given exactly the same note for numbers of two different plans, even where their digits differ. The error names the last listed of the plans that it takes.
 - Plans are refused if they share a region, or if one's country code starts with another's.
 - A plan that keeps its prefix abroad must show it in every national form but a service number's.
 - No form rewrites digits, so a plan can't insert any in the middle of a number, as Argentina's mobile "15" would need.
