@@ -77,6 +77,59 @@ pub fn limited_world(added: [Pattern] = []) -> Plans {
   ])
 }
 
+// Plans with varied prefixes and wordings, two of which have no patterns. Any `added` patterns join
+// the plan for 1.
+pub fn varied_world(added: [Pattern] = [], german_label: Str = " ext. ") -> Plans {
+  american: List<Pattern> = [Pattern { digits: "[2-9]xx xxx xxxx" }]
+
+  Plans([
+    Plan {
+      country_code: "1",
+      regions: ["US", "CA"],
+      exit_prefix: "011",
+      domestic_prefix: "1",
+      patterns: american + added,
+    },
+    Plan {
+      country_code: "44",
+      regions: ["GB"],
+      exit_prefix: "00",
+      domestic_prefix: "0",
+      patterns: [
+        Pattern { digits: "2x xxxx xxxx" },
+        Pattern { digits: "800 xxx xxxx", only_in: ["GB"] },
+      ],
+    },
+    Plan {
+      country_code: "49",
+      regions: ["DE"],
+      exit_prefix: "00",
+      domestic_prefix: "0",
+      extension_label: german_label,
+      note_wording: "nur %",
+      patterns: [Pattern { digits: "30 xxxxx???" }],
+    },
+    Plan {
+      country_code: "7",
+      regions: ["RU", "KZ"],
+      exit_prefix: "810",
+      domestic_prefix: "8",
+      patterns: [
+        Pattern { digits: "[3-9]xx xxx-xx-xx" },
+        Pattern { digits: "800 xxx-xx-xx", national: "8 xxx xxx-xx-xx", only_in: ["RU"] },
+      ],
+    },
+    Plan {
+      country_code: "81",
+      regions: ["JP"],
+      exit_prefix: "010",
+      domestic_prefix: "0",
+      note_wording: "%のみ",
+    },
+    Plan { country_code: "36", regions: ["HU"], exit_prefix: "00", domestic_prefix: "06" },
+  ])
+}
+
 // A made-up plan with two regions and no exit prefix.
 pub fn plan_nine(patterns: [Pattern]) -> Plan {
   Plan { country_code: "9", regions: ["ZZ", "YY"], domestic_prefix: "0", patterns }

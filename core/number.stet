@@ -20,6 +20,7 @@ pub type NumberError =
   | unrecognized
   | too_many_digits
   | stray_prefix
+  | second_number
 
 NumberError is Shown {
   fn text(self) -> Text {
@@ -31,6 +32,7 @@ NumberError is Shown {
       :unrecognized => "the number matches no pattern, so it needs its country code"
       :too_many_digits => "the number has too many digits"
       :stray_prefix => "leave out the domestic prefix after the country code"
+      :second_number => "give one number only"
     }
   }
 }

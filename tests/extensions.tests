@@ -1,0 +1,51 @@
+// Telling a long extension from a second number.
+
+import dialing { Number, NumberError }
+import ../samples { anywhere, at, varied_world }
+
+test "a second number isn't saved as an extension" {
+  text = each(
+    "020 7946 0958, 020 7946 0959",
+    "02079460958,02079460959",
+    "020 7946 0958, 1234567",
+    "020 7946 0958 - (,) 1234567",
+    "+44 20 7946 0958 x12\n020 7946 0959",
+    "0800 123 4567, 020 7946 0959 (GB only)",
+  )
+
+  expect varied_world().parse(text, at("GB")) fails :second_number
+}
+
+expect "{NumberError.second_number}" == "give one number only"
+
+test "any other refusal comes before that of a second number" {
+  plans = varied_world()
+  expect plans.parse("020 7946 095, 020 7946 0959", at("GB")) fails :unrecognized
+  expect plans.parse("020 7946 0958, 020 7946 0959") fails :no_country_code
+  expect plans.parse("020 7946 0958, 020-7946-0959", at("GB")) fails :not_digits
+  expect plans.parse("+44 0800 1111, 020 7946 0959") fails :stray_prefix
+  expect plans.parse("+81 (0), 020 7946 0959") fails :no_digits
+}
+
+test "an extension is read if it's short, or is one run after a clear label" {
+  (ending, extension) = each(
+    (", 123456", "123456"),
+    (" x12 34 56", "123456"),
+    (" x1234567", "1234567"),
+    (", ext. 1234567", "1234567"),
+    (" (x 1234567) ", "1234567"),
+  )
+
+  expect varied_world().parse("020 7946 0958{ending}", at("GB"))
+    == Number("44", "2079460958", extension)
+}
+
+test "a comma is a clear label if a plan has it" {
+  plans = varied_world(german_label: ", ")
+  number = Number("44", "8001234567", "1234567")
+  text = plans.format(number, at("DE"))
+  expect text == "0800 123 4567, 1234567 (nur GB)"
+  expect plans.parse(text, each(anywhere, at("DE"), at("GB"))) == number
+  expect plans.parse("+44 800 123 4567 -,1234567") == number
+  expect plans.parse("+44 800 123 4567, 123 4567") fails :second_number
+}
