@@ -36,6 +36,7 @@ table Label | written: Str {
   sign      | "#"
   cyrillic  | " Доб. "
   dashed    | "-(p)-"
+  comma     | ", "
 }
 
 table Phrase | wording: Str {
@@ -549,6 +550,54 @@ test "in its plan, a service number is read from its own digits and no others" (
         expect plans.format_partial(digits, writer).text == sample.at_home(digits, area.digit)
       } else if outcome(plans, digits, writer) is :accepted(found) {
         expect not sample.is_service_number(found.digits)
+      }
+    }
+  }
+}
+
+test "a matching number reads back, however long its extension is" (
+  sample: Sample,
+  keys: [Key; 3],
+  extension: List<Key>,
+) {
+  if sample.winner(spelled(keys)) is none { return }
+  plans = sample.plans()
+  for start in ["", "123456"] {
+    number = Number("9", spelled(keys), start + spelled(extension))
+    for region in ["", "ZZ", "XX", "YY"] {
+      reader = Location { region }
+      expect plans.parse(plans.format(number, reader), reader) == number
+    }
+  }
+}
+
+table Pause | written: Str {
+  space     | " "
+  line      | "\n"
+}
+
+test "digits after a label are an extension only if they don't look like a second number" (
+  sample: Sample,
+  keys: [Key; 4],
+  after: [(Pause?, Key); 9],
+) {
+  plans = sample.plans()
+  own = [sample.label, sample.neighbor.label]
+  number = "+9 {spelled(keys)}"
+  for label in [",", " - , ", ", ext. ", " x", "#", own[0].written, own[1].written] {
+    is_clear = label.has('x') or not label.has(',') or own.has(:comma)
+    for size in 1..=9 {
+      digits = after[..size].map(((_, key)) => key.digit).join("")
+      spaced = after[..size].map(((pause, key)) => "{pause?.written else ""}{key.digit}").join("")
+      for written in [digits, spaced] {
+        is_extension = size <= 6 or (is_clear and written.trim() == digits)
+        expected: Outcome = match outcome(plans, number, Location {}) {
+          :accepted(found) if is_extension => :accepted(Number("9", found.digits, digits))
+          :accepted(_) => :refused(:second_number)
+          :refused(error) => :refused(error)
+        }
+
+        expect outcome(plans, "{number}{label}{written}", Location {}) == expected
       }
     }
   }
