@@ -17,6 +17,7 @@ None.
 11. My number's restricted form reads back as my number and extension, from anywhere.
 12. My note is in the wording of my own plan, whichever plan the number belongs to.
 13. A wording never changes who gets a note, which regions it lists, or the number and extension before it.
+14. What `format` writes is never refused because my extension is long.
 
 ## Other rules
 - A local form leaves out the area code, for a reader in that area. That doesn't count as losing digits.

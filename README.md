@@ -136,6 +136,11 @@ These refusals have limits:
 - **They can turn away a real number if its plan is incomplete.** With no Russian pattern that starts with 8, "+7 843 212 34 56" is refused. `Number` still takes any digits, and `format` shows them.
 - **They miss a slip that leaves a number of an allowed start and length.** Under `30 xxxxx???`, "+49 30 123456-12" is read as 3012345612, even if 12 was meant as an extension.
 
+## Two numbers in one text
+`parse` refuses "020 7946 0958, 020 7946 0959" with `:second_number`, whose message is "give one number only". It does so if the extension would have more than six digits, and either they aren't one unbroken run, or their label is just a comma and no plan has that label. Separators don't count in comparing labels. Any other refusal comes first.
+
+**A short or unbroken second number can still pass as an extension.** After a number, ", 116 123" and " x02079460959" are both read as one. So is ", 02079460959" if any plan's label is a comma.
+
 ## What's proved
 These hold for all plans, numbers and locations. A *short form* is a national or a local one.
 

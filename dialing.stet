@@ -498,6 +498,7 @@ pub fn Plans.parse(self, text: Str, writer: Location = Location {}) -> Number fa
       number = Number(call.country.code, digits, extension)
       prove @countries.has(call.country)
       prove @country_of(number) == call.country
+      if @has_second_number(entry) { fail :second_number }
       number
     }
     :unknown_code(_) => fail :unknown_country_code
@@ -566,15 +567,31 @@ const common_extension_labels: List<Text> = ["x", "ext", ",ext", ";ext=", "exten
 fn Plans.extension_in(self, entry: Entry) -> Digits? {
   at = entry.first_mark() else return ""
   label = without_separators(entry.gaps[at])
-  is_label = common_extension_labels.has(label.lower_ascii())
-    or @countries.any(
-      each => unicode.equals_no_case(without_separators(Entry(each.extension_label).gaps[0]), label)
-    )
-
+  is_label = common_extension_labels.has(label.lower_ascii()) or @has_label(label)
   if not is_label or at == 0 or at == entry.digits.size { return none }
 
   // "x12/34" is two extensions, and not 1234.
-  is_one_run = entry.gaps[at + 1..entry.digits.size].all(gap => gap.is_blank())
+  is_single = entry.gaps[at + 1..entry.digits.size].all(gap => gap.is_blank())
   is_last = not mask.is_mark(entry.gaps[entry.digits.size])
-  if is_one_run and is_last { entry.digits[at..] } else { none }
+  if is_single and is_last { entry.digits[at..] } else { none }
+}
+
+// Whether this is some plan's extension label, without its separators.
+fn Plans.has_label(self, label: Str) -> Bool {
+  @countries.any(
+    each => unicode.equals_no_case(without_separators(Entry(each.extension_label).gaps[0]), label)
+  )
+}
+
+// Any more digits than this could be a number of their own.
+const short_extension_size = 6
+
+// Whether the digits after the label are likelier to be another number than an extension. Those
+// that `format` writes never are, since they're one run after a plan's label or the default one.
+fn Plans.has_second_number(self, entry: Entry) -> Bool {
+  at = entry.first_mark() else return false
+  if entry.digits.size - at <= short_extension_size { return false }
+
+  is_broken = entry.gaps[at + 1..entry.digits.size].any(gap => not gap.is_empty())
+  is_broken or (without_separators(entry.gaps[at]) == "," and not @has_label(","))
 }
