@@ -57,6 +57,11 @@ table Limit    | regions: Str | is_service: Bool {
   both_service | "xx, zz"     | true
 }
 
+table Width | open: Str | close: Str {
+  ascii     | "("       | ")"
+  full      | "（"      | "）"
+}
+
 data Shape {
   area: Place,
   rest: [Place; 2],
@@ -64,11 +69,12 @@ data Shape {
   hides_prefix: Bool,
   has_local: Bool,
   brackets_area: Bool,
+  widths: [Width; 2],
   limit: Limit?,
 }
 
 fn Shape.first_group(self, area: Str) -> Text {
-  if @brackets_area { "({area})" } else { area }
+  if @brackets_area { "{@widths[0].open}{area}{@widths[1].close}" } else { area }
 }
 
 // The plan for the code 9 and the regions ZZ and XX.
@@ -600,5 +606,48 @@ test "digits after a label are an extension only if they don't look like a secon
         expect outcome(plans, "{number}{label}{written}", Location {}) == expected
       }
     }
+  }
+}
+
+// Writes a text's brackets in each of these widths by turns.
+fn in_widths(text: Str, widths: [Width]) -> Text {
+  var written = "", count = 0
+  for char in text.chars {
+    width = widths[count % widths.size]
+    match char {
+      '(' | '（' => written.add(width.open)
+      ')' | '）' => written.add(width.close)
+      else => {
+        written.push_char(char)
+        continue
+      }
+    }
+
+    count += 1
+  }
+
+  written
+}
+
+test "a bracket's width never changes what's read, or how a field groups it" (
+  sample: Sample,
+  keys: [Key; 4],
+  strokes: List<Stroke>,
+  widths: [Width; 4],
+) {
+  plans = sample.plans()
+  away = Location { region: "YY" }
+  texts: List<Text> = [
+    "+9 ({sample.domestic.digits}){spelled(keys)}",
+    "+9{strokes.map(stroke => stroke.typed).join("")}",
+    plans.format(Number("9", spelled(keys[..3]), "01"), away),
+    "{sample.domestic.digits}{spelled(keys)}({sample.phrase.wording.replace("%", "zz")})",
+  ]
+
+  for text in texts {
+    (plain, mixed) = (in_widths(text, [:ascii]), in_widths(text, widths))
+    expect outcome(plans, mixed, away) == outcome(plans, plain, away)
+    expect in_widths(plans.format_partial(mixed, away).text, [:ascii])
+      == in_widths(plans.format_partial(plain, away).text, [:ascii])
   }
 }

@@ -295,5 +295,6 @@ test "plans are refused just when two numbers would share a text, or else each r
   for (region, number, text) in shown {
     expect plans.format(number, at(region)) == text
     for writer in ["", "A", region] { expect plans.parse(text, at(writer)) == number }
+    expect plans.parse(text.replace("(", "（").replace(")", "）")) == number
   }
 }
