@@ -33,6 +33,7 @@ None.
 - A plan that keeps its prefix abroad must show it in every national form but a service number's.
 - No form rewrites digits, so a plan can't insert any in the middle of a number, as Argentina's mobile "15" would need.
 - Typed digits of any script become 0 to 9.
+- Full-width round brackets count wherever ASCII ones do, in any mix: around a prefix, around a note or inside its wording, and in a pattern. A field writes a prefix's brackets in ASCII.
 - While typing, a pattern that matches the digits as they are beats one that needs more. Digits with no prefix are taken as local while the pattern that best fits them, after the reader's area code, has a local form.
 - With no country code, a field groups a whole service number by its pattern. Service patterns don't count for what follows a domestic prefix or the reader's area code.
 - A field leaves a note as it is, and groups the digits before it by the reader's own plan.
@@ -41,9 +42,9 @@ None.
 - From the first letter or sign, such as "ext" or "#", typed text is left as it is. Letters aren't turned into keypad digits.
 - `parse` refuses a country code that has no plan, and a number with no country code that matches no pattern.
 - If digits with no country code could be two numbers, `parse` takes them as a service number, or else as starting with the domestic prefix, or else as local. It never drops that prefix to leave a service number. It also accepts a national number whose prefix was left out. But if that number starts like the prefix, it must have no separators, or its first must be where its pattern has one. So "8 (432) 123-45-6" is refused in Russia, since asking again is better than saving a stranger's number.
-- After a country code, `parse` drops a domestic prefix only if the plan keeps it abroad, if it's in brackets of its own, or if the rest matches a pattern and no pattern starts like the prefix. If one of the plan's patterns could have put the brackets there, they count only when the rest matches a pattern and the whole doesn't.
+- After a country code, `parse` drops a domestic prefix only if the plan keeps it abroad, if it's in brackets of its own, or if the rest matches a pattern and no pattern starts like the prefix. If one of the plan's patterns could have put the brackets there, they count only when the rest matches a pattern and the whole doesn't. A pattern could have if it opens a bracket before a number that's just the prefix's digits, since an extension's label may close it.
 - After a country code, `parse` accepts a number that matches no pattern, with two exceptions if its plan has patterns. It refuses one that starts with the domestic prefix if no pattern can, and otherwise one that's longer than every pattern, with its optional digits. A dropped prefix and the extension don't count.
 - After a country code, service patterns count as starting like the domestic prefix only for a service number. The same goes for their brackets. Whether to drop a prefix goes by all the digits after the country code, and whether to refuse a stray one goes by those that are left. So with the service number 000, "+61 (0)000" and "+61 0000" are read as it, and "+61 (0)00" is refused.
 - `parse` reads an extension after "x", "ext", "extension", ";ext=", "#", "," or any plan's label.
 - Text that ends with a note is read as if it were written in the plan that lists all the note's regions, with no area code. Wherever the writer is, the note may be in any plan's wording or the default one. It needs its round brackets, commas between its regions, and any space that its wording has beside the "%". Its case, other spaces between its words and separators around it don't matter.
-- A note that's just as `format` writes it always means the plan that it's written for. Any other is refused if the wordings let it mean two plans.
+- A note that's just as `format` writes it, or that with full-width brackets, always means the plan that it's written for. Any other is refused if the wordings let it mean two plans.

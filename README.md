@@ -58,7 +58,7 @@ There's one `Plan` for each country code, and it can be read from JSON. Besides 
 | `only_in` | `["US", "CA"]` | The regions that can dial these numbers. Each must be one of the plan's, in either case, and have only the letters A to Z. By default it's empty, which means everywhere. |
 | `service` | `true` | Whether they're dialed exactly as they stand, never after the domestic prefix or an area code. Such a pattern needs `only_in`, has no `national` or `local`, and mustn't be able to start with the exit prefix. By default it's false. |
 
-Spaces, dashes, dots, slashes and round brackets separate digits. If only some numbers keep a leading 0 abroad, as in Italy, make it part of their `digits` and give the plan no domestic prefix.
+Spaces, dashes, dots, slashes and round brackets separate digits. Here and in any text, full-width round brackets count as ASCII ones do. If only some numbers keep a leading 0 abroad, as in Italy, make it part of their `digits` and give the plan no domestic prefix.
 
 The **most specific** pattern is the one that matches the fewest numbers of the length at hand. In a tie it's the one with fewer optional digits, and then the first that's listed.
 

@@ -10,7 +10,9 @@ import unicode
 import ./core/country { Country, Rule }
 import ./core/entry { Entry, keeps_ending, without_separators }
 import ./core/forms
-import ./core/layout { Draft, Gap, Written, digits_in, laid_out, locates }
+import ./core/layout {
+  Draft, Gap, Written, digits_in, has_closing, laid_out, locates, with_ascii_brackets,
+}
 import ./core/mask
 import ./core/note { Wording }
 import ./core/note_index { NoteIndex }
@@ -531,8 +533,10 @@ fn Plans.cut_note(self, text: Str) -> (Str, read Country)? {
   }
 
   (number, ending) = note.split_after_digits(text)
-  if not ending.has(')') { return none }
-  code = @notes.codes.get(ending) else return @cut_typed_note(text)
+  if not has_closing(ending) { return none }
+  code = @notes.codes.get(ending)
+    else @notes.codes.get(with_ascii_brackets(ending))
+    else return @cut_typed_note(text)
   (number, try @countries.first_where(country => country.code == code))
 }
 
@@ -542,22 +546,27 @@ fn Plans.cut_typed_note(self, text: Str) -> (Str, read Country)? {
 
   claim if result is some((_, home)) { @countries.has(home) }
 
-  var found: (Str, read Country)? = none
+  plain = with_ascii_brackets(text)
+
+  // How many characters come before the note, and its plan.
+  var found: (Int, read Country)? = none
   for wording in @wordings {
-    noted = wording.cut(text) else continue
+    noted = wording.cut(plain) else continue
     home = @country_listing(noted.regions) else continue
-    if found is some((before, other)) {
+    start = noted.before.char_count()
+    if found is some((earlier, other)) {
       // Asking again is better than saving a stranger's number.
       if other.code != home.code { return none }
 
       // A note that has brackets of its own can end like a shorter one.
-      if before.size <= noted.before.size { continue }
+      if earlier <= start { continue }
     }
 
-    found = (noted.before, home)
+    found = (start, home)
   }
 
-  found
+  (start, home) = try found
+  (text.first_chars(start), home)
 }
 
 // These are in lower case, with no separators. The plans' own labels count too.

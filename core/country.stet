@@ -1,7 +1,7 @@
 // A plan that has been checked, and the choice among its patterns.
 
 import unicode
-import ./layout { Digits, Gap, Layout, has_brackets }
+import ./layout { Digits, Gap, Layout, has_brackets, has_opening }
 import ./mask { Mask }
 import ./note { Wording }
 import ./plan { Label, Pattern, Plan, PlanProblem, Region }
@@ -240,6 +240,11 @@ pub fn Country.brackets_start(self, digits: Str, among: Among) -> Bool {
   @rules.any(
     rule => rule.fits(digits, :start, among) and has_brackets(rule.mask.layout, 0, digits.size)
   )
+}
+
+// Whether these digits are a whole number whose pattern starts it with a bracket.
+pub fn Country.opens_bracket(self, digits: Str) -> Bool {
+  @rule_for(digits)?.mask.layout.first() is some(gap) and has_opening(gap)
 }
 
 // Which patterns to look at. An ordinary one is any but a service pattern.

@@ -9,12 +9,17 @@ pub type Gap = Text where it.bytes.all(byte => not byte.is_digit())
 // The gap before each digit of a number.
 pub type Layout = List<Gap>
 
+// A round bracket means the same in either width.
+pub fn has_opening(text: Str) -> Bool { text.has('(') or text.contains("（") }
+pub fn has_closing(text: Str) -> Bool { text.has(')') or text.contains("）") }
+pub fn with_ascii_brackets(text: Str) -> Text { text.replace("（", "(").replace("）", ")") }
+
 // Whether a layout puts the `size` digits at `start` in brackets of their own.
 pub fn has_brackets(layout: [Gap], start: Size, size: Size) -> Bool {
-  if start + size >= layout.size or not layout[start].has('(') { return false }
+  if start + size >= layout.size or not has_opening(layout[start]) { return false }
 
   // It's the next closing bracket that pairs with this one.
-  layout[start + 1..].find_where(gap => gap.has(')')) is some(last) and last + 1 == size
+  layout[start + 1..].find_where(gap => has_closing(gap)) is some(last) and last + 1 == size
 }
 
 // Returns a layout that doesn't put its first `size` digits in brackets of their own.

@@ -1,7 +1,7 @@
 // The note that says where a number can be dialed, such as " (US, CA only)".
 
 import unicode
-import ./layout { Gap, digits_in }
+import ./layout { Gap, digits_in, with_ascii_brackets }
 import ./mask { is_mark }
 import ./plan { Region }
 
@@ -57,7 +57,8 @@ pub fn split_after_digits(text: Str) -> (Str, Str) {
 // A text that ends with a note. Its regions may be any words.
 pub data Noted { before: Str, regions: List<Str> }
 
-// Returns none unless the text ends with a note in this wording, apart from separators.
+// Returns none unless the text ends with a note in this wording, apart from separators. The text's
+// brackets must be ASCII.
 pub fn Wording.cut(self, text: Str) -> Noted? {
   from text
 
@@ -74,7 +75,7 @@ pub fn Wording.cut(self, text: Str) -> Noted? {
   Noted { before, regions: listed.split(',').map(region => unicode.trim(region)) }
 }
 
-fn Wording.count(self, part: Str) -> Int { @before.count(part) + @after.count(part) }
+fn Wording.count(self, part: Str) -> Int { with_ascii_brackets(@before + @after).count(part) }
 
 type Side = start | end
 
@@ -103,7 +104,13 @@ fn next_from(side: Side, edit text: Str) -> Char? {
   if side == :start { text.next_char() } else { text.next_back() }
 }
 
-// A field turns a full-width plus into an ASCII one, even in a note.
+// A field turns a full-width plus into an ASCII one, even in a note. A bracket's width never
+// matters.
 fn folded(char: Char) -> Char {
-  if char == '＋' { '+' } else { unicode.fold_char(char) }
+  match char {
+    '＋' => '+'
+    '（' => '('
+    '）' => ')'
+    else => unicode.fold_char(char)
+  }
 }

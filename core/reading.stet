@@ -105,12 +105,12 @@ fn abroad(country: Country, digits: Digits, is_prefix_bracketed: Bool) -> List<R
   rivals = prefix_rivals(country, digits)
   if is_prefix_bracketed {
     // Brackets that a pattern could have put there say nothing about a prefix. It may be one that
-    // only matched before the number was edited.
-    return if country.brackets_start(prefixed.prefix, rivals) {
-      [whole, prefixed]
-    } else {
-      [prefixed]
-    }
+    // only matched before the number was edited, or that left one for an extension's label to
+    // close.
+    is_patterned = country.brackets_start(prefixed.prefix, rivals)
+      or (prefixed.rest.is_empty() and country.opens_bracket(digits))
+
+    return if is_patterned { [whole, prefixed] } else { [prefixed] }
   }
 
   // People often leave the prefix in. But if a subscriber's number can start that way, taking it
