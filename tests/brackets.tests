@@ -1,7 +1,7 @@
 // Round brackets around a prefix or a note, of either width.
 
 import dialing { Number, Pattern, Plan, Plans }
-import ../samples { anywhere, at, plan_nine, varied_world }
+import ../samples { anywhere, at, field_after, plan_nine, varied_world }
 
 test "a prefix in full-width brackets is dropped" {
   text = each("+81（0）3 1234 5678", "+81 (0）3 1234 5678", "＋８１（０）３－１２３４－５６７８")
@@ -30,4 +30,68 @@ test "a label's bracket doesn't make a prefix of a number that its pattern leave
   plans = Plans([plan_nine([pattern]), neighbor])
   number = Number("9", "0", "7")
   expect plans.parse(plans.format(number, at("XX"))) == number
+}
+
+test "a prefix keeps its brackets when it's typed key by key" {
+  (keys, reader, field, number) = each(
+    ("+81 (0)3 1234 5678", anywhere, "+81 (0)312345678", Number("81", "312345678")),
+    ("+81（0）3 1234 5678", anywhere, "+81 (0)312345678", Number("81", "312345678")),
+    ("+36 (06)1 234 5678", anywhere, "+36 (06)12345678", Number("36", "12345678")),
+    ("+36 ( 0-6 ) (1) 234 5678", anywhere, "+36 (06)12345678", Number("36", "12345678")),
+    ("011 49 (0)89 123456", at("US"), "011 49 (0)89123456", Number("49", "89123456")),
+    ("+7 (8) 916 123 45 67", anywhere, "+7 (8)916 123-45-67", Number("7", "9161234567")),
+  )
+
+  expect field_after(varied_world(), keys, reader) == field
+  expect varied_world().parse(field, reader) == number
+}
+
+test "a note keeps its brackets when it's typed key by key" {
+  note = each("(GB only)", "（GBのみ）")
+  field = field_after(varied_world(), "0800 123 4567 {note}", at("US"))
+  expect field == "08001234567{note}"
+  expect varied_world().parse(field, at("US")) == Number("44", "8001234567")
+}
+
+test "other brackets and separators still go" {
+  (keys, field) = each(
+    ("+7 (812) 123-45-67", "+7 812 123-45-67"),
+    ("+44 (020) 7946 0958", "+44 0 20 7946 0958"),
+    ("+44 20 -", "+44 20"),
+    ("+44 (20)", "+44 20"),
+    ("+44 20 - ( )", "+44 20("),
+    ("+44 0)", "+44 0"),
+    ("+36 (0)", "+36 (0"),
+    ("+81（ ", "+81 ("),
+    ("+81 (0） -", "+81 (0)"),
+    ("+(", "+"),
+  )
+
+  expect field_after(varied_world(), keys, anywhere) == field
+  expect varied_world().format_partial(keys, anywhere).text == field
+}
+
+test "each Backspace leaves a prefix's brackets shorter" {
+  var field = "+81 (0)3", seen = List<Text>()
+  for _ in 0..7 {
+    field = varied_world().format_partial(field.first_bytes(field.size - 1), anywhere).text
+    seen.push(field)
+  }
+
+  expect seen == ["+81 (0)", "+81 (0", "+81 (", "+81", "+8", "+", ""]
+}
+
+test "the cursor keeps its side of a bracket at the end" {
+  (typed, shown) = each(
+    ("+81（|", "+81 (|"),
+    ("+81|(", "+81| ("),
+    ("+81 (0）|", "+81 (0)|"),
+    ("+81 (0)|(", "+81 (0)|("),
+    ("+44 20 (| ", "+44 20(|"),
+    ("+44 20 |(", "+44 20|("),
+    ("(|+", "|+"),
+  )
+
+  partial = varied_world().format_partial(typed.replace("|", ""), anywhere, cursor: typed.find('|'))
+  expect "{partial.text[..partial.cursor]}|{partial.text[partial.cursor..]}" == shown
 }
