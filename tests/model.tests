@@ -2,6 +2,7 @@
 // patterns often overlap and numbers often start like a prefix.
 
 import dialing { Location, Number, NumberError, Pattern, Plan, Plans }
+import ../samples { field_after }
 
 table Place | source: Str | allows: Str {
   zero      | "0"         | "0"
@@ -370,6 +371,8 @@ table Stroke | typed: Str | digit: Str {
   plus       | "+"        | ""
   open       | "("        | ""
   close      | ")"        | ""
+  wide_open  | "（"       | ""
+  wide_close | "）"       | ""
   dash       | "–"        | ""
   letter     | "é"        | ""
 }
@@ -649,5 +652,73 @@ test "a bracket's width never changes what's read, or how a field groups it" (
     expect outcome(plans, mixed, away) == outcome(plans, plain, away)
     expect in_widths(plans.format_partial(mixed, away).text, [:ascii])
       == in_widths(plans.format_partial(plain, away).text, [:ascii])
+  }
+}
+
+test "if no pattern has brackets, a bracketed prefix is never saved, typed or pasted" (
+  drawn: Sample,
+  keys: [Key; 5],
+  widths: [Width; 2],
+  pauses: [Pause?; 4],
+) {
+  if drawn.domestic == :absent { return }
+  shapes = drawn.shapes.map(shape => Shape { ..shape, brackets_area: false })
+  sample = Sample { ..drawn, shapes }
+  plans = sample.plans()
+  away = Location { region: "YY" }
+  [a, b, c, d] = pauses.map(pause => pause?.written else "") else panic("there are four")
+  prefix = "{a}{widths[0].open}{b}{sample.domestic.digits}{c}{widths[1].close}{d}"
+  for start in ["+", sample.neighbor.exit.leaving()] {
+    for size in 0..=5 {
+      digits = spelled(keys[..size])
+      expected: Outcome = if sample.refusal(digits) is some(error) {
+        :refused(error)
+      } else {
+        :accepted(Number("9", digits))
+      }
+
+      text = "{start}9{prefix}{digits}"
+      for field in [plans.format_partial(text, away).text, field_after(plans, text, away)] {
+        expect outcome(plans, field, away) == expected
+      }
+    }
+  }
+}
+
+test "a matching number reads back when it's typed as it's shown" (
+  sample: Sample,
+  keys: [Key; 5],
+  area: Key,
+) {
+  plans = sample.plans()
+  for digits in sample.lookalikes(keys, area) {
+    if sample.winner(digits) is none { continue }
+    number = Number("9", digits)
+    for region in ["ZZ", "YY"] {
+      reader = Location { region, area_code: area.digit }
+      expect plans.parse(field_after(plans, plans.format(number, reader), reader), reader) == number
+    }
+  }
+}
+
+test "the cursor stays at the end of a field, and Backspace there empties it" (
+  sample: Sample,
+  strokes: List<Stroke>,
+) {
+  plans = sample.plans()
+  home = Location { region: "ZZ", area_code: "1" }
+  for start in ["", "+9", "+9({sample.domestic.digits}"] {
+    typed = start + strokes.map(stroke => stroke.typed).join("")
+    var field = plans.format_partial(typed, home)
+
+    // A digit may take a press for itself, and one for each bracket beside it.
+    for _ in 0..3 * typed.char_count() {
+      expect field.cursor == field.text.size
+      var shorter = field.text[..]
+      if shorter.next_back() is none { break }
+      field = plans.format_partial(shorter, home)
+    }
+
+    expect field.text == ""
   }
 }
