@@ -1,7 +1,7 @@
 # Notes
 
 ## Open questions
-None.
+- Should rule 15 hold if the country code follows an exit prefix that only a note explains? A field groups by the reader's own plan, so in the US it finds no country code in "00 81 (0)3 1234 5678 (GB only)". It drops the brackets, and `parse` then reads 81 0312345678. Keeping them would mean acting on a note that hasn't been typed yet, so today they go. `format` never writes such a text.
 
 ## Rules that must always hold
 1. No digit of my number is ever lost, added or moved, and my extension never runs into it.
@@ -18,6 +18,8 @@ None.
 12. My note is in the wording of my own plan, whichever plan the number belongs to.
 13. A wording never changes who gets a note, which regions it lists, or the number and extension before it.
 14. What `format` writes is never refused because my extension is long.
+15. If my plan's patterns have no brackets, a domestic prefix that I bracket after the country code is never saved in my number, whether I type it or paste it.
+16. Holding Backspace at the end of a field empties it.
 
 ## Other rules
 - A local form leaves out the area code, for a reader in that area. That doesn't count as losing digits.
@@ -38,7 +40,8 @@ None.
 - With no country code, a field groups a whole service number by its pattern. Service patterns don't count for what follows a domestic prefix or the reader's area code.
 - A field leaves a note as it is, and groups the digits before it by the reader's own plan.
 - After a country code, a field sets apart a prefix that isn't dialed there, as in "+44 0 20 7", while the rest could come to match. It puts no brackets of its own around digits that could be the domestic prefix, even if the pattern has them. It keeps those that are already around a prefix, even if no pattern matches.
-- While typing, no separator follows the last digit, so a bracket closes only when the next digit comes.
+- A field keeps the opening brackets that follow its last digit, in the width that they were typed. Other separators at the end go, even a space before such a bracket, so a pattern's bracket closes only when the next digit comes.
+- Right after a country code, an opening bracket stays, as " (", while only the domestic prefix or the start of it follows. So does the bracket that then closes the prefix. Any other digit after it is grouped as usual.
 - From the first letter or sign, such as "ext" or "#", typed text is left as it is. Letters aren't turned into keypad digits.
 - `parse` refuses a country code that has no plan, and a number with no country code that matches no pattern.
 - If digits with no country code could be two numbers, `parse` takes them as a service number, or else as starting with the domestic prefix, or else as local. It never drops that prefix to leave a service number. It also accepts a national number whose prefix was left out. But if that number starts like the prefix, it must have no separators, or its first must be where its pattern has one. So "8 (432) 123-45-6" is refused in Russia, since asking again is better than saving a stranger's number.

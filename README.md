@@ -95,7 +95,7 @@ fn main() {
 - **In its regions,** a service number is just its own digits. Throughout its plan, another number's short form with those digits gives way to a longer one.
 - **With no country code,** `parse` and `format_partial` take a service number's digits as that number, in any region of its plan. They never find one after the domestic prefix, so "0116 123" isn't the helpline.
 - **After a country code,** these numbers are read like any other, so a stored "+44 116 123" still works.
-- **A note** makes `parse` read the text in the plan that has all the note's regions, with no area code. It may be in either case, and the number needn't be limited. `format_partial` doesn't act on one. It keeps a note that's pasted, but one that's typed key by key loses its opening bracket, and `parse` then refuses it.
+- **A note** makes `parse` read the text in the plan that has all the note's regions, with no area code. It may be in either case, and the number needn't be limited. `format_partial` doesn't act on one. It keeps a note, whether that's pasted or typed key by key.
 
 ### The note in the reader's language
 A plan's `note_wording` is the text inside the note's brackets, with "%" where the regions go. It comes from the reader's plan, and a reader with no plan gets "% only".
@@ -135,6 +135,11 @@ fn main() {
 These refusals have limits:
 - **They can turn away a real number if its plan is incomplete.** With no Russian pattern that starts with 8, "+7 843 212 34 56" is refused. `Number` still takes any digits, and `format` shows them.
 - **They miss a slip that leaves a number of an allowed start and length.** Under `30 xxxxx???`, "+49 30 123456-12" is read as 3012345612, even if 12 was meant as an extension.
+
+## Brackets in a field
+In "+81 (0)3 1234 5678", the brackets tell `parse` to drop the domestic prefix. So `format_partial` keeps them, whether they're pasted or typed key by key, and writes them in ASCII. It also keeps an opening bracket after the last digit, which may start a note. Other separators at the end go.
+
+It only knows a prefix's brackets after "+" or the reader's own exit prefix, and only if they're typed before the digits that follow them. Typing "(0)" into the middle of "+81 312345678" leaves just the 0.
 
 ## Two numbers in one text
 `parse` refuses "020 7946 0958, 020 7946 0959" with `:second_number`, whose message is "give one number only". It does so if the extension would have more than six digits, and either they aren't one unbroken run, or their label is just a comma and no plan has that label. Separators don't count in comparing labels. Any other refusal comes first.

@@ -454,7 +454,7 @@ pub fn Plans.format_partial(self, typed: Str, reader: Location, cursor: Size? = 
 
   entry = Entry(typed)
   route = Route(entry, @countries, @country_at(reader.region), reader.area_code)
-  shown = entry.regrouped(route.grouped().layout)
+  shown = entry.regrouped(route.grouped().layout, route.ending(entry))
   Written { text, positions } = shown.write()
   prove every at, gap in entry.gaps {
     if at > 0 and mask.is_mark(gap) { text.bytes.ends_with(entry.spelling_from(at)) }

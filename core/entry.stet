@@ -2,8 +2,8 @@
 
 import unicode
 import ./layout {
-  Digits, Gap, Layout, Written, digits_in, end_of, has_brackets, is_spaced, laid_out, locates,
-  spread,
+  Digits, Gap, Layout, Written, digits_in, end_of, has_brackets, has_closing, has_opening,
+  is_spaced, laid_out, locates, spread,
 }
 import ./mask { is_mark, is_separator }
 
@@ -92,15 +92,35 @@ pub fn Entry.is_bracketed(self, start: Size, size: Size) -> Bool {
   has_brackets(@gaps, start, size)
 }
 
-// Returns this entry with a new layout for its dialed digits. No separator is left at the end,
-// where it would come back each time that it was deleted.
-pub fn Entry.regrouped(self, layout: [Gap]) -> Entry {
+// Whether all the digits from `start` on, if there are any, are in a bracket that opens just before
+// them, and only separators follow.
+pub fn Entry.ends_in_bracket(self, start: Size) -> Bool {
+  require start <= @digits.size
+
+  @first_mark() is none
+    and has_opening(@gaps[start])
+    and every at in start + 1..@digits.size { not has_closing(@gaps[at]) }
+}
+
+// Returns the opening brackets that follow the last digit.
+pub fn Entry.last_openings(self) -> Gap {
+  var found: Gap = ""
+  for char in @gaps[@digits.size].chars {
+    if char == '(' { found.add("(") } else if char == '（' { found.add("（") }
+  }
+
+  if @digits.is_empty() { "" } else { found }
+}
+
+// Returns this entry with a new layout for its dialed digits. If only separators follow those, the
+// ending takes their place.
+pub fn Entry.regrouped(self, layout: [Gap], ending: Gap) -> Entry {
   require layout.size <= @digits.size
 
   var gaps = copy layout
   gaps.extend(@gaps[layout.size..])
   if @first_mark() is none {
-    gaps[@digits.size] = if @digits.is_empty() and @has_plus() { "+" } else { "" }
+    gaps[@digits.size] = if @digits.is_empty() and @has_plus() { "+" } else { ending }
   }
 
   Entry { digits: @digits, gaps }
@@ -133,7 +153,13 @@ pub fn Entry.offset_after(self, passed: Entry, positions: [Size]) -> Int {
   gap = @gaps.get(count) else panic("the start of a text has more digits than the whole")
   start = if count == 0 { 0 } else { positions[count - 1] + 1 }
   if count == 0 and passed.has_plus() and gap == "+" { return gap.size }
-  start + gap.common_prefix(passed.gaps[count]).size
+
+  // A bracket at the end may have been written anew, and the next key still belongs after it.
+  typed = passed.gaps[count]
+  is_past_bracket =
+    0 < count and count == @digits.size and (has_opening(typed) or has_closing(typed))
+  if is_past_bracket and not gap.starts_with(typed) { return start + gap.size }
+  start + gap.common_prefix(typed).size
 }
 
 pub fn without_separators(text: Str) -> Text {

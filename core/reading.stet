@@ -4,7 +4,7 @@
 import ./country { Among, Country, Rule }
 import ./entry { Entry }
 import ./forms { after_code, has_prefix, leaving }
-import ./layout { Digits, Draft, unbracketed }
+import ./layout { Digits, Draft, Gap, unbracketed }
 import ./number { Number, NumberError }
 
 part proofs/at_home
@@ -21,6 +21,8 @@ pub data Call {
   readings: List<Reading>,
   // Whether a country code is followed by brackets that could hold just the domestic prefix.
   is_bracketed: Bool = false,
+  // Whether all that follows a country code is the domestic prefix, or its start, in a bracket.
+  ends_in_prefix: Bool = false,
 }
 
 // The forms that can be dialed. A restricted one is read as one of these.
@@ -84,8 +86,12 @@ fn route_abroad(entry: Entry, countries: [Country], exit_prefix: Digits) -> Rout
   start = leaving(exit_prefix, country.code)
   digits = foreign[country.code.size..]
   is_bracketed = entry.is_bracketed(start.digits.size, country.domestic_prefix.size)
+  ends_in_prefix = not country.domestic_prefix.is_empty()
+    and country.domestic_prefix.starts_with(digits)
+    and entry.ends_in_bracket(start.digits.size)
+
   readings = abroad(country, digits, is_bracketed)
-  :known(Call { country, start, digits, readings, is_bracketed })
+  :known(Call { country, start, digits, readings, is_bracketed, ends_in_prefix })
 }
 
 // Returns the ways to read digits that are dialed inside a country, likeliest first.
@@ -223,8 +229,20 @@ pub fn Route.grouped(self) -> Draft {
   }
 }
 
+// Returns what a field keeps of the separators after the last digit: the brackets that a prefix or
+// a note may turn out to need. It adds none, since they'd come back each time they were deleted.
+pub fn Route.ending(self, entry: Entry) -> Gap {
+  match self {
+    :known(call) if call.ends_in_prefix and call.digits.is_empty() => " ("
+    :known(call) if call.ends_in_prefix and call.is_bracketed => ")" + entry.last_openings()
+    else => entry.last_openings()
+  }
+}
+
 // Goes by a reading that could be dialed as it is, or else by the first that could come to match.
 fn Call.grouped(self) -> Draft {
+  if @ends_in_prefix { return @start.then(" (", @digits) }
+
   first = @readings.find_where(reading => reading.is_dialable(@country)) else 0
   for reading in @readings[first..] {
     if reading.grouped(@country, @start, @is_bracketed) is some(draft) { return draft }

@@ -60,8 +60,10 @@ test "a stray domestic prefix doesn't become part of the number" {
   expect sparse().parse("+44 07700 900123") fails :stray_prefix
 }
 
-test "a prefix that loses its brackets in a field is refused" {
-  expect sparse().parse(field_after(sparse(), "+44 (0)800 1111", anywhere)) fails :stray_prefix
+test "a prefix that's typed in a field is refused unless it has brackets of its own" {
+  expect sparse().parse(field_after(sparse(), "+44 (0800) 1111", anywhere)) fails :stray_prefix
+  expect sparse().parse(field_after(sparse(), "+44 (0)800 1111", anywhere))
+    == Number("44", "8001111")
 }
 
 test "a number with no pattern is accepted if its prefix is bracketed or left out" {

@@ -72,7 +72,7 @@ test "what follows the number is left as it was typed" {
   expect shown("*31# 0207946", london) == "*31# 0207946"
 }
 
-test "no separator trails, so a backspace always removes a digit" {
+test "a pattern's separators never trail, so a backspace doesn't stick at them" {
   expect shown("(406) ", at("US")) == "(406"
   expect shown(each("", "(", " - "), at("US")) == ""
 }
