@@ -2,7 +2,9 @@
 
 import dialing { Form, Location, Number, Pattern, Plan, PlanError, Plans }
 import json
-import ../samples { anywhere, at, berlin, limited_world, plan_nine }
+import ../samples {
+  anywhere, at, berlin, field_after, limited_world, plan_nine, service, varied_world,
+}
 
 test "a number can only be limited to its plan's regions, in either case" {
   region: Text = each("US", "G", "GB ", "")
@@ -123,4 +125,31 @@ test "other words are refused" {
 test "a field doesn't act on a note" {
   expect limited_world().format_partial("116117 (DE only)", anywhere).text == "116117 (DE only)"
   expect limited_world().format_partial("4065 (GB only)", at("US")).text == "(406) 5 (GB only)"
+}
+
+test "with a note, a number that's a digit short isn't completed by its prefix, even in a field" {
+  plans = varied_world()
+  text = each("8 800 123-45-6 (nur RU)", "8800123456 (nur RU)", "800 123-45-67 (nur RU)")
+  pasted = plans.format_partial(text, at("DE")).text
+  for written in [copy text, pasted, field_after(plans, text, at("DE"))] {
+    expect plans.parse(written, at(each("DE", "RU"))) fails :unrecognized
+  }
+}
+
+test "a prefix may be left out if there's no note, or the digits don't start like it" {
+  (text, writer, digits) = each(
+    ("88001234567 (nur RU)", at("DE"), "8001234567"),
+    ("916 123-45-67 (nur RU)", at("DE"), "9161234567"),
+    ("+7 800 123-45-67 (nur RU)", at("DE"), "8001234567"),
+    ("800 123-45-67", at("RU"), "8001234567"),
+  )
+
+  expect varied_world().parse(text, writer) == Number("7", digits)
+}
+
+test "with a note, a number that needs no prefix may start like one" {
+  plans =
+    Plans([plan_nine([service("012", ["ZZ"]), Pattern { digits: "03 xx", national: "xx xx" }])])
+  expect plans.parse("0 12 (ZZ only)") == Number("9", "012")
+  expect plans.parse("0 345 (ZZ only)") == Number("9", "0345")
 }
