@@ -722,3 +722,43 @@ test "the cursor stays at the end of a field, and Backspace there empties it" (
     expect field.text == ""
   }
 }
+
+// What's read from digits that have a note and no country code.
+fn Sample.noted(self, dialed: Str) -> Outcome {
+  if @is_service_number(dialed) { return :accepted(Number("9", dialed)) }
+  if starts(dialed, @domestic) {
+    rest = dialed[@domestic.digits.size..]
+    if @winner(rest) is not none and not @is_service_number(rest) {
+      return :accepted(Number("9", rest))
+    }
+
+    if @needs_prefix(dialed) { return :refused(:unrecognized) }
+  }
+
+  if @winner(dialed) is none { :refused(:unrecognized) } else { :accepted(Number("9", dialed)) }
+}
+
+test "with a note and no country code, only the digits decide what's read" (
+  sample: Sample,
+  keys: [Key; 5],
+  area: Key,
+  pauses: [Pause?; 8],
+) {
+  plans = sample.plans()
+  away = Location { region: "YY" }
+  for digits in sample.lookalikes(keys, area) {
+    if starts(digits, sample.exit) { continue }
+    var grouped = ""
+    for at, digit in digits.char_list() { grouped.add("{pauses[at]?.written else ""}{digit}") }
+
+    for text in ["{digits} (ZZ only)", "{grouped} (ZZ only)"] {
+      for written in [
+        copy text,
+        plans.format_partial(text, away).text,
+        field_after(plans, text, away),
+      ] {
+        expect outcome(plans, written, away) == sample.noted(digits)
+      }
+    }
+  }
+}
