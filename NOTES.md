@@ -20,6 +20,7 @@
 14. What `format` writes is never refused because my extension is long.
 15. If my plan's patterns have no brackets, a domestic prefix that I bracket after the country code is never saved in my number, whether I type it or paste it.
 16. Holding Backspace at the end of a field empties it.
+17. With a note and no country code, how my number is grouped never changes what `parse` answers.
 
 ## Other rules
 - A local form leaves out the area code, for a reader in that area. That doesn't count as losing digits.
@@ -44,7 +45,7 @@
 - Right after a country code, an opening bracket stays, as " (", while only the domestic prefix or the start of it follows. So does the bracket that then closes the prefix. Any other digit after it is grouped as usual.
 - From the first letter or sign, such as "ext" or "#", typed text is left as it is. Letters aren't turned into keypad digits.
 - `parse` refuses a country code that has no plan, and a number with no country code that matches no pattern.
-- If digits with no country code could be two numbers, `parse` takes them as a service number, or else as starting with the domestic prefix, or else as local. It never drops that prefix to leave a service number. It also accepts a national number whose prefix was left out. But if that number starts like the prefix, it must have no separators, or its first must be where its pattern has one. So "8 (432) 123-45-6" is refused in Russia, since asking again is better than saving a stranger's number.
+- If digits with no country code could be two numbers, `parse` takes them as a service number, or else as starting with the domestic prefix, or else as local. It never drops that prefix to leave a service number. It also accepts a national number whose prefix was left out. But if that number starts like the prefix, the text must have no note, and the number must have no separators, or its first where its pattern has one. So "8 (432) 123-45-6" is refused in Russia, since asking again is better than saving a stranger's number.
 - After a country code, `parse` drops a domestic prefix only if the plan keeps it abroad, if it's in brackets of its own, or if the rest matches a pattern and no pattern starts like the prefix. If one of the plan's patterns could have put the brackets there, they count only when the rest matches a pattern and the whole doesn't. A pattern could have if it opens a bracket before a number that's just the prefix's digits, since an extension's label may close it.
 - After a country code, `parse` accepts a number that matches no pattern, with two exceptions if its plan has patterns. It refuses one that starts with the domestic prefix if no pattern can, and otherwise one that's longer than every pattern, with its optional digits. A dropped prefix and the extension don't count.
 - After a country code, service patterns count as starting like the domestic prefix only for a service number. The same goes for their brackets. Whether to drop a prefix goes by all the digits after the country code, and whether to refuse a stray one goes by those that are left. So with the service number 000, "+61 (0)000" and "+61 0000" are read as it, and "+61 (0)00" is refused.

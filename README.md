@@ -96,6 +96,7 @@ fn main() {
 - **With no country code,** `parse` and `format_partial` take a service number's digits as that number, in any region of its plan. They never find one after the domestic prefix, so "0116 123" isn't the helpline.
 - **After a country code,** these numbers are read like any other, so a stored "+44 116 123" still works.
 - **A note** makes `parse` read the text in the plan that has all the note's regions, with no area code. It may be in either case, and the number needn't be limited. `format_partial` doesn't act on one. It keeps a note, whether that's pasted or typed key by key.
+- **With a note and no country code,** the domestic prefix can't be left out of a number that starts like it, however the digits are grouped. `parse` fails with `:unrecognized`, since the text may have the prefix and be a digit short. **This can turn away a real number:** "800 123-45-67 (RU only)" has to be written "8 800 123-45-67 (RU only)". Service numbers, and national forms that show no prefix, are still read.
 
 ### The note in the reader's language
 A plan's `note_wording` is the text inside the note's brackets, with "%" where the regions go. It comes from the reader's plan, and a reader with no plan gets "% only".

@@ -495,7 +495,8 @@ pub fn Plans.parse(self, text: Str, writer: Location = Location {}) -> Number fa
 
   match Route(entry, @countries, home, area_code) {
     :known(call) => {
-      digits = call.subscriber(entry.first_break()) else fail :unrecognized
+      has_note = written.size < text.size
+      digits = call.subscriber(entry.first_break(), has_note) else fail :unrecognized
       check_plausible(call.country, digits)
       number = Number(call.country.code, digits, extension)
       prove @countries.has(call.country)

@@ -170,21 +170,24 @@ fn Reading.is_dialable(self, country: Country) -> Bool {
 
 // Whether this is a whole national number whose prefix was left out. One that starts like the
 // prefix could as well have it and be unfinished, so its first group has to end where its pattern
-// says.
-fn Reading.only_lacks_prefix(self, country: Country, first_break: Size?) -> Bool {
+// says. With a note, the grouping can't show that, since a field may have used another plan's.
+fn Reading.only_lacks_prefix(self, country: Country, first_break: Size?, has_note: Bool) -> Bool {
   if @form != :national { return false }
   rule = @rule(country) else return false
+  if not has_prefix(@rest, country.domestic_prefix) { return true }
+  if has_note { return false }
   at = first_break else return true
-  not has_prefix(@rest, country.domestic_prefix)
-    or rule.mask.layout.get(at) is some(gap) and not gap.is_empty()
+  rule.mask.layout.get(at) is some(gap) and not gap.is_empty()
 }
 
 // Returns the subscriber's own digits in a finished number. Returns none for one that was dialed at
 // home and matches no pattern, since a guess at its prefix or its area code could change it.
 // `first_break` is how many digits were written before the first separator.
-pub fn Call.subscriber(self, first_break: Size?) -> Digits? {
+pub fn Call.subscriber(self, first_break: Size?, has_note: Bool) -> Digits? {
   chosen = @readings.first_where(reading => reading.is_dialable(@country))
-    else @readings.first_where(reading => reading.only_lacks_prefix(@country, first_break))
+    else @readings.first_where(
+      reading => reading.only_lacks_prefix(@country, first_break, has_note)
+    )
     else @readings.first_where(reading => reading.form == :international)
 
   chosen?.subscriber()
