@@ -2,7 +2,7 @@
 
 import dialing { Form, Number, Pattern, Plan, PlanError, Plans }
 import json
-import ../samples { anywhere, at, plan_nine, service }
+import ../samples { anywhere, at, field_after, plan_nine, service }
 
 fn worded_world(german: Str = "nur %") -> Plans {
   Plans([
@@ -246,6 +246,8 @@ test "notes that are only alike are allowed, and each reads back" {
   number = Number(each("1", "61"), "112")
   text = plans.format(number, at(if number.country_code == "1" { "AU" } else { "US" }))
   expect plans.parse(text, each(anywhere, at("US"), at("AU"))) == number
+  expect plans.parse(field_after(plans, text, anywhere)) == number
+  expect plans.parse(text.replace("112", "(112)")) == number
 }
 
 // What a wording could have that's likeliest to be mistaken for another part of a note.
@@ -296,5 +298,8 @@ test "plans are refused just when two numbers would share a text, or else each r
     expect plans.format(number, at(region)) == text
     for writer in ["", "A", region] { expect plans.parse(text, at(writer)) == number }
     expect plans.parse(text.replace("(", "（").replace(")", "）")) == number
+    for grouped in ["112", "(112) ", "1 (12)-"] {
+      expect plans.parse(text.replace("112 ", grouped)) == number
+    }
   }
 }
