@@ -39,7 +39,7 @@
 - Full-width round brackets count wherever ASCII ones do, in any mix: around a prefix, around a note or inside its wording, and in a pattern. A field writes a prefix's brackets in ASCII.
 - While typing, a pattern that matches the digits as they are beats one that needs more. Digits with no prefix are taken as local while the pattern that best fits them, after the reader's area code, has a local form.
 - With no country code, a field groups a whole service number by its pattern. Service patterns don't count for what follows a domestic prefix or the reader's area code.
-- A field leaves a note as it is, and groups the digits before it by the reader's own plan.
+- A field leaves a note as it is, and groups the digits before it by the reader's own plan. Typed key by key, a note loses any separators but opening brackets that come before its first letter or sign.
 - After a country code, a field sets apart a prefix that isn't dialed there, as in "+44 0 20 7", while the rest could come to match. It puts no brackets of its own around digits that could be the domestic prefix, even if the pattern has them. It keeps those that are already around a prefix, even if no pattern matches.
 - A field keeps the opening brackets that follow its last digit, in the width that they were typed. Other separators at the end go, even a space before such a bracket, so a pattern's bracket closes only when the next digit comes.
 - Right after a country code, an opening bracket stays, as " (", while only the domestic prefix or the start of it follows. So does the bracket that then closes the prefix. Any other digit after it is grouped as usual.
@@ -51,4 +51,4 @@
 - After a country code, service patterns count as starting like the domestic prefix only for a service number. The same goes for their brackets. Whether to drop a prefix goes by all the digits after the country code, and whether to refuse a stray one goes by those that are left. So with the service number 000, "+61 (0)000" and "+61 0000" are read as it, and "+61 (0)00" is refused.
 - `parse` reads an extension after "x", "ext", "extension", ";ext=", "#", "," or any plan's label.
 - Text that ends with a note is read as if it were written in the plan that lists all the note's regions, with no area code. Wherever the writer is, the note may be in any plan's wording or the default one. It needs its round brackets, commas between its regions, and any space that its wording has beside the "%". Its case, other spaces between its words and separators around it don't matter.
-- A note that's just as `format` writes it, or that with full-width brackets, always means the plan that it's written for. Any other is refused if the wordings let it mean two plans.
+- A note that's just as `format` writes it always means the plan that it's written for, even with full-width brackets around it, or other separators than an opening bracket before it. Any other is refused if the wordings let it mean two plans.

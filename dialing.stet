@@ -535,10 +535,16 @@ fn Plans.cut_note(self, text: Str) -> (Str, read Country)? {
 
   (number, ending) = note.split_after_digits(text)
   if not has_closing(ending) { return none }
-  code = @notes.codes.get(ending)
-    else @notes.codes.get(with_ascii_brackets(ending))
-    else return @cut_typed_note(text)
-  (number, try @countries.first_where(country => country.code == code))
+  home = @country_noted(ending) else return @cut_typed_note(text)
+  (number, home)
+}
+
+// Returns the plan that `format` writes this note for, with the space before it.
+fn Plans.country_noted(self, written: Str) -> read Country? {
+  from self
+
+  code = try @notes.codes.get(written)
+  @countries.first_where(country => country.code == code)
 }
 
 // The same, for a note that isn't just as `format` writes it.
@@ -546,6 +552,11 @@ fn Plans.cut_typed_note(self, text: Str) -> (Str, read Country)? {
   from self, text
 
   claim if result is some((_, home)) { @countries.has(home) }
+
+  // Its own brackets' width and the separators before them don't change which plan it's for.
+  if note.cut_at_brackets(text) is some((before, inside)) {
+    if @country_noted(" ({inside})") is some(home) { return (before, home) }
+  }
 
   plain = with_ascii_brackets(text)
 

@@ -2,7 +2,7 @@
 
 import unicode
 import ./layout { Gap, digits_in, with_ascii_brackets }
-import ./mask { is_mark }
+import ./mask { is_mark, is_separator }
 import ./plan { Region }
 
 // What a note has on each side of its regions.
@@ -52,6 +52,21 @@ pub fn split_after_digits(text: Str) -> (Str, Str) {
 
   last = text.bytes.find_last_where(byte => byte.is_digit()) else return ("", text)
   (text[..last + 1], text[last + 1..])
+}
+
+// If a text ends with brackets that only separators part from its last digit, returns what comes
+// before them and what they hold.
+pub fn cut_at_brackets(text: Str) -> (Str, Str)? {
+  from text
+
+  var inside = split_after_digits(text).1
+  while inside.next_char() is some(char) and is_separator(char) {
+    if folded(char) != '(' { continue }
+    before = text.first_bytes(text.size - inside.size - char.utf8_size())
+    return if folded(try inside.next_back()) == ')' { (before, inside) } else { none }
+  }
+
+  none
 }
 
 // A text that ends with a note. Its regions may be any words.

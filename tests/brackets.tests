@@ -17,6 +17,13 @@ test "a note may be in full-width brackets, and a field leaves it as it is" {
     == "0800 123 4567{note}"
 }
 
+test "a wording's own brackets may be in either width" {
+  plan = plan_nine([Pattern { digits: "2 xxx", only_in: ["ZZ"] }])
+  plans = Plans([Plan { ..plan, note_wording: each("% (free)", "% （free）") }])
+  expect plans.parse(each("02123 (ZZ (free))", "02123（ZZ （free））", "02123（ZZ (free）)"))
+    == Number("9", "2123")
+}
+
 test "a pattern's full-width brackets don't make a digit a prefix" {
   plans = Plans([plan_nine([Pattern { digits: "（x）xxx" }])])
   expect plans.format(Number("9", "0123"), anywhere) == "+9 （0）123"

@@ -250,6 +250,12 @@ test "notes that are only alike are allowed, and each reads back" {
   expect plans.parse(text.replace("112", "(112)")) == number
 }
 
+test "notes that differ only in the width of a wording's bracket aren't mixed up" {
+  plans = Plans([emergency_plan("1", "US", "(%S"), emergency_plan("61", "AU", "（A%")])
+  expect plans.parse("112(（AUS)") == Number("1", "112")
+  expect plans.parse("112((AUS)") == Number("61", "112")
+}
+
 // What a wording could have that's likeliest to be mistaken for another part of a note.
 table Piece | written: Str {
   a         | "A"
@@ -297,7 +303,7 @@ test "plans are refused just when two numbers would share a text, or else each r
   for (region, number, text) in shown {
     expect plans.format(number, at(region)) == text
     for writer in ["", "A", region] { expect plans.parse(text, at(writer)) == number }
-    expect plans.parse(text.replace("(", "（").replace(")", "）")) == number
+    expect plans.parse(text.replace("112 (", "112（").trim_suffix(")") + "）") == number
     for grouped in ["112", "(112) ", "1 (12)-"] {
       expect plans.parse(text.replace("112 ", grouped)) == number
     }
