@@ -73,6 +73,7 @@ pub type PlanProblem =
   | service_lacks_regions(Text)
   | service_has_form(Text)
   | service_starts_like_exit(Text)
+  | clashing_patterns(Text, Text)
 
 PlanError is Shown {
   fn text(self) -> Text {
@@ -98,6 +99,8 @@ PlanError is Shown {
         "the service pattern \"{source}\" can't have a national or a local form"
       :service_starts_like_exit(source) =>
         "the service pattern \"{source}\" can start with the exit prefix"
+      :clashing_patterns(first, second) =>
+        "\"{first}\" and \"{second}\" match the same numbers, but differ in service or only_in"
     }
 
     "the plan for \"{@country_code}\" is wrong: {reason}"
