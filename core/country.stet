@@ -25,6 +25,11 @@ pub type Country {
   claim every rule in @rules {
     every region in rule.only_in { @lists(region) }
   }
+  claim every a in @rules {
+    every b in @rules {
+      if a.mask.is_same_as(b.mask) { a.reaches_like(b) }
+    }
+  }
 
 // A pattern that has been checked.
 pub data Rule {
@@ -41,6 +46,12 @@ pub spec fn Rule.is_fit_for_service(self, exit_prefix: [u8]) -> Bool {
     and @national == @mask.layout
     and @local is none
     and (exit_prefix.is_empty() or not @mask.allows_at(0, exit_prefix))
+}
+
+// Whether both rules' numbers are dialed the same way, and from the same regions.
+pub spec fn Rule.reaches_like(self, other: Rule) -> Bool {
+  @is_service == other.is_service
+    and every region: Text { @excludes(region) == other.excludes(region) }
 }
 
 // Whether it has the plan's own fields, and a rule with the limits of each pattern.

@@ -41,6 +41,11 @@ pub spec fn Mask.includes(self, number: [u8]) -> Bool {
   @allows_at(0, number) and @sets.size - number.size <= @optional
 }
 
+// Whether both allow the same lengths, and the same digits in each place.
+pub spec fn Mask.is_same_as(self, other: Mask) -> Bool {
+  @sets == other.sets and @optional == other.optional
+}
+
 // What's wrong with the way that a pattern is written.
 pub type MaskError = no_digits | unexpected(Char) | bad_class | digit_after_optional | text_at_end
 
