@@ -33,6 +33,7 @@
 - A note's wording is written exactly as supplied, with the regions in place of its "%". A reader with no plan gets "% only". A plan is refused unless its wording has exactly one "%", a letter of any script, and no digit of any script. A digit is a decimal one, so "²" and "一" are allowed.
 - Plans are refused if readers would be given exactly the same note for numbers of two different plans, even where their digits differ. The error names the last listed of the plans that it takes.
 - Plans are refused if they share a region, or if one's country code starts with another's.
+- A plan is refused if two of its patterns match exactly the same numbers, but differ in `service` or in their `only_in` regions. The regions' order, case and repeats don't count, but listing them all differs from listing none. The error quotes the first pattern that differs from an earlier one, after that one.
 - A plan that keeps its prefix abroad must show it in every national form but a service number's.
 - No form rewrites digits, so a plan can't insert any in the middle of a number, as Argentina's mobile "15" would need.
 - Typed digits of any script become 0 to 9.

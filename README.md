@@ -62,6 +62,10 @@ Spaces, dashes, dots, slashes and round brackets separate digits. Here and in an
 
 The **most specific** pattern is the one that matches the fewest numbers of the length at hand. In a tie it's the one with fewer optional digits, and then the first that's listed.
 
+Two patterns that match exactly the same numbers must agree in `service` and in their `only_in` regions, whatever the order and case. Otherwise `Plans` fails with `:clashing_patterns`, which quotes both. So list `911` once, with both US and CA.
+
+**Patterns that merely overlap are accepted,** and the most specific still decides alone. So a narrower pattern has to repeat a wider one's `only_in`. If `800 xxx xxxx` is only in US and CA, but `800 [2-9]xx xxxx` has no limit, a reader in GB is told to dial "00 1 800 555 0123".
+
 ## Limited numbers and service numbers
 A number is *limited* if its most specific pattern has `only_in`, and is a *service number* if that pattern has `service`.
 

@@ -2,7 +2,7 @@
 
 import unicode
 import ./layout { Digits, Gap, Layout, has_brackets, has_opening }
-import ./mask { Mask }
+import ./mask { Mask, Numbers }
 import ./note { Wording }
 import ./plan { Label, Pattern, Plan, PlanProblem, Region }
 
@@ -101,8 +101,52 @@ pub fn Country.new(plan: Plan) -> Country fails PlanProblem {
     keeps_prefix_abroad: plan.keeps_prefix_abroad,
     extension_label: Label.of(label) else fail :bad_extension_label,
     note_wording: Wording.parse(plan.note_wording) else fail :bad_note_wording(plan.note_wording),
-    rules: plan.patterns.map(pattern => Rule.new(pattern, plan)),
+    rules: checked_rules(plan),
   }
+}
+
+fn checked_rules(plan: Plan) -> List<Rule> fails PlanProblem {
+  rules = plan.patterns.map(pattern => Rule.new(pattern, plan))
+  if find_clash(rules) is some((first, second)) {
+    fail :clashing_patterns(plan.patterns[first].digits, plan.patterns[second].digits)
+  }
+
+  rules
+}
+
+// Finds two rules that match the same numbers but have different limits. Only the first would ever
+// be chosen, so the other's would be ignored.
+fn find_clash(rules: [Rule]) -> (Size, Size)? {
+  claim if result is some((first, second)) { first < rules.size and second < rules.size }
+  claim if result is none {
+    every a in rules {
+      every b in rules {
+        if a.mask.is_same_as(b.mask) { a.reaches_like(b) }
+      }
+    }
+  }
+
+  var firsts = Map<Numbers, Size>()
+  for at, rule in rules {
+    invariant every _, first in firsts { first < at }
+    invariant every done in rules[..at] {
+      firsts.get(done.mask.numbers()) is some(first) and done.reaches_like(rules[first])
+    }
+
+    first = firsts.get_or_insert(rule.mask.numbers(), at)
+    if not rule.has_same_limits(rules[first]) { return (first, at) }
+  }
+
+  none
+}
+
+fn Rule.has_same_limits(self, other: Rule) -> Bool {
+  claim if result { @reaches_like(other) }
+
+  @is_service == other.is_service
+    and @only_in.is_empty() == other.only_in.is_empty()
+    and not @only_in.any(region => other.excludes(region))
+    and not other.only_in.any(region => @excludes(region))
 }
 
 fn checked_prefix(prefix: Str) -> Digits fails PlanProblem {

@@ -123,7 +123,7 @@ fn Sample.plans(self) -> Plans {
       digits: "{shape.first_group(shape.area.source)}{dashes(index)}{rest}",
       national: if service { none } else { "({@national_prefix(shape)}x){dashes(index)}{rest}" },
       local: if @has_local(shape) { "x.x" + "?".repeat(shape.optional) } else { none },
-      only_in: if shape.limit is some(limit) {
+      only_in: if @limit(shape) is some(limit) {
         limit.regions.split(',').map(region => "{region.trim()}")
       } else {
         []
@@ -146,9 +146,17 @@ fn Sample.plans(self) -> Plans {
   Plans(if @neighbor.is_listed_first { [@neighbor.plan(), own] } else { [own, @neighbor.plan()] })
 }
 
+// A plan is refused if patterns for the same numbers have different limits, so they share the
+// first's.
+fn Sample.limit(self, shape: Shape) -> Limit? {
+  @shapes.first_where(
+    first => (first.area, first.rest, first.optional) == (shape.area, shape.rest, shape.optional)
+  )?.limit
+}
+
 // A service pattern that could start with the exit prefix would get its plan refused.
 fn Sample.is_service(self, shape: Shape) -> Bool {
-  (shape.limit?.is_service else false) and (@exit == :absent or not shape.can_start(@exit))
+  (@limit(shape)?.is_service else false) and (@exit == :absent or not shape.can_start(@exit))
 }
 
 fn Sample.is_service_number(self, digits: Str) -> Bool {
