@@ -156,6 +156,7 @@ These hold for all plans, numbers and locations. A *short form* is a national or
 
 **Plans and patterns**
 - `Plans` keeps each plan's code, regions, prefixes, label and note wording as they were supplied, and each pattern's `only_in` and `service`.
+- Two patterns of a plan that allow the same lengths, and the same digits in each place, agree in `service` and in which regions can dial their numbers.
 - A number gets the one plan with exactly its country code, and a reader the one that lists their region.
 - A pattern matches exactly the numbers that have an allowed length, and an allowed digit in each place. If any match, the most specific one is chosen, and ties go as described above.
 
@@ -178,10 +179,11 @@ These hold for all plans, numbers and locations. A *short form* is a national or
 
 **Reading**
 - If a number's plan has patterns, `parse` never gives one that's longer than all of them allow. Nor does it give one that starts with the domestic prefix, unless one of them can start that way. A service pattern counts for that only if the number is a service number.
-- Three steps inside `parse` are proved, each by itself. That `parse` puts them together rightly, and returns their answer, is only tested.
+- Four steps inside `parse` are proved, each by itself. That `parse` puts them together rightly, and returns their answer, is only tested.
   - From a restricted form that `format` wrote, exactly the note is taken off. The number's own plan is chosen, with no area code, wherever the writer is.
   - With no country code, a service number is read from its own digits, and from no others.
   - With no country code and no area code, a number that matches a pattern is read from the digits of its national form.
+  - With a note and no country code, the choice of number doesn't go by the grouping. Digits that start like the domestic prefix are taken whole only if their pattern's national form has no prefix.
 
 **Panics**
 - No index or conversion can fail, apart from two checks on every call of `format_partial`. It panics if the cursor that you pass is past the end of the text, or if a bug makes it count more digits before the cursor than in the whole text.
@@ -189,13 +191,15 @@ These hold for all plans, numbers and locations. A *short form* is a national or
 ### What's only tested
 The proofs stop at these:
 - **Reading a pattern's text.** The proofs start from the digits and separators that were read. Reading them, keeping the patterns in order, checking `national` and `local` against `digits`, telling whether a national form has the prefix, and accepting a valid plan are tested.
-- **Which characters** count as separators, and which besides 0 to 9 count as digits, with what values. That includes refusing a label or a wording that has another script's digit.
+- **Which characters** count as separators, which as brackets, and which besides 0 to 9 count as digits, with what values. That includes refusing a label or a wording that has another script's digit.
 - **Which wordings are refused:** that one needs a letter, and that valid ones are accepted unless their notes clash.
 - **Using a short form whenever one will do,** and choosing between "+" and the exit prefix.
-- **How `format_partial` groups digits,** that it keeps a leading "+" and a pasted prefix's brackets, what it does with text that starts with a letter or a sign, and where among separators it puts the cursor.
-- **The rest of `parse`:** which texts it accepts, which number and extension it reads from them, and which error it gives. So it's only tested that what `format` writes reads back, even a restricted form.
+- **How `format_partial` groups digits,** that it keeps a leading "+" and a prefix's or a note's brackets, that Backspace empties a field, what it does with text that starts with a letter or a sign, and where among separators it puts the cursor.
+- **The rest of `parse`:** which texts it accepts, which number and extension it reads from them, and which error it gives, such as that for a second number. So it's only tested that what `format` writes reads back, even a restricted form.
 
-tests/model.tests generates pairs of plans, with overlapping patterns, limited and service numbers, and varied prefixes, labels and wordings. It compares `format` with a plain model, and checks that each form of a matching number reads back as that number, with its extension, and a restricted form from anywhere. After a country code, it compares `parse`'s number or refusal with a model too, and checks that passing through a field doesn't change it. That leaves out a prefix's brackets that are typed key by key, as in "+44 (0)". A field loses those, so `parse` may then refuse the number, or keep the prefix as part of it.
+tests/model.tests generates pairs of plans, with overlapping patterns, limited and service numbers, and varied prefixes, labels and wordings. It compares `format` with a plain model, and checks that each form of a matching number reads back as that number, with its extension, and a restricted form from anywhere. After a country code, it compares `parse`'s number or refusal with a model too, and checks that passing through a field doesn't change it. If no pattern has brackets, that includes a prefix's brackets that are typed key by key. It also models what's read with a note and no country code, and which long extensions are refused, and checks that a bracket's width changes no answer.
+
+tests/repeats.tests generates patterns that are written in different ways, and checks that a plan is refused just when two match the same numbers with different limits.
 
 tests/wording.tests generates wordings that have brackets, commas and pieces of regions, and checks that plans are refused just when two would share a note.
 

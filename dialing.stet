@@ -431,7 +431,8 @@ pub data Partial {
 }
 
 // Groups what has been typed so far. It adds and drops no digit, not even a prefix. Once the text
-// says something else, such as "ext.", the rest is left as it was typed.
+// says something else, such as "ext.", the rest is left as it was typed. Brackets that a prefix or
+// a note may need are kept at the end.
 // `cursor` is a byte offset in `typed`, and by default its end.
 pub fn Plans.format_partial(self, typed: Str, reader: Location, cursor: Size? = none) -> Partial {
   require (cursor else 0) <= typed.size, "the cursor is past the end of the text"
