@@ -128,7 +128,6 @@ fn find_clash(rules: [Rule]) -> (Size, Size)? {
 
   var firsts = Map<Numbers, Size>()
   for at, rule in rules {
-    invariant every _, first in firsts { first < at }
     invariant every done in rules[..at] {
       firsts.get(done.mask.numbers()) is some(first) and done.reaches_like(rules[first])
     }
