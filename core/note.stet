@@ -1,7 +1,7 @@
 // The note that says where a number can be dialed, such as " (US, CA only)".
 
 import unicode
-import ./layout { Gap, digits_in, with_ascii_brackets }
+import ./layout { Gap, digits_in }
 import ./mask { is_mark, is_separator }
 import ./plan { Region }
 
@@ -79,10 +79,10 @@ pub fn Wording.cut(self, text: Str) -> Noted? {
 
   // The note's brackets lie outside the wording's own, which needn't be in pairs.
   var before = text
-  for _ in 0..=@count("(") { before = before[..try before.find_last('(')] }
+  for _ in 0..=@count("(") + @count("（") { before = before[..try before.find_last('(')] }
   opened = try text.last_bytes(text.size - before.size).strip_prefix("(")
   var after = opened
-  for _ in 0..=@count(")") { after = try after.cut(')').1 }
+  for _ in 0..=@count(")") + @count("）") { after = try after.cut(')').1 }
   inside = try opened.first_bytes(opened.size - after.size).strip_suffix(")")
 
   listed = try strip_words(try strip_words(inside, @before, :start), @after, :end)
@@ -90,7 +90,7 @@ pub fn Wording.cut(self, text: Str) -> Noted? {
   Noted { before, regions: listed.split(',').map(region => unicode.trim(region)) }
 }
 
-fn Wording.count(self, part: Str) -> Int { with_ascii_brackets(@before + @after).count(part) }
+fn Wording.count(self, part: Str) -> Int { @before.count(part) + @after.count(part) }
 
 type Side = start | end
 
