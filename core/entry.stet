@@ -104,12 +104,14 @@ pub fn Entry.ends_in_bracket(self, start: Size) -> Bool {
 
 // Returns the opening brackets that follow the last digit.
 pub fn Entry.last_openings(self) -> Gap {
-  var found: Gap = ""
+  if @digits.is_empty() { return "" }
+
+  var found = ""
   for char in @gaps[@digits.size].chars {
     if char == '(' { found.add("(") } else if char == '（' { found.add("（") }
   }
 
-  if @digits.is_empty() { "" } else { found }
+  found
 }
 
 // Returns this entry with a new layout for its dialed digits. If only separators follow those, the
