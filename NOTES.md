@@ -1,8 +1,5 @@
 # Notes
 
-## Open questions
-- Should rule 15 hold if the country code follows an exit prefix that only a note explains? A field groups by the reader's own plan, so in the US it finds no country code in "00 81 (0)3 1234 5678 (GB only)". It drops the brackets, and `parse` then reads 81 0312345678. Keeping them would mean acting on a note that hasn't been typed yet, so today they go. `format` never writes such a text.
-
 ## Rules that must always hold
 1. No digit of my number is ever lost, added or moved, and my extension never runs into it.
 2. The most specific pattern that matches my number is the one that groups it.
@@ -18,7 +15,7 @@
 12. My note is in the wording of my own plan, whichever plan the number belongs to.
 13. A wording never changes who gets a note, which regions it lists, or the number and extension before it.
 14. What `format` writes is never refused because my extension is long.
-15. If my plan's patterns have no brackets, a domestic prefix that I bracket after the country code is never saved in my number, whether I type it or paste it.
+15. If my plan's patterns have no brackets, a domestic prefix that I bracket after the country code is never saved in my number, whether I type it or paste it. A field doesn't act on a note, so in a field this covers a country code that follows "+" or my own exit prefix, and brackets that I type before the digits that follow them.
 16. Holding Backspace at the end of a field empties it.
 17. With a note and no country code, how my number is grouped never changes what `parse` answers.
 
@@ -51,5 +48,5 @@
 - After a country code, `parse` accepts a number that matches no pattern, with two exceptions if its plan has patterns. It refuses one that starts with the domestic prefix if no pattern can, and otherwise one that's longer than every pattern, with its optional digits. A dropped prefix and the extension don't count.
 - After a country code, service patterns count as starting like the domestic prefix only for a service number. The same goes for their brackets. Whether to drop a prefix goes by all the digits after the country code, and whether to refuse a stray one goes by those that are left. So with the service number 000, "+61 (0)000" and "+61 0000" are read as it, and "+61 (0)00" is refused.
 - `parse` reads an extension after "x", "ext", "extension", ";ext=", "#", "," or any plan's label.
-- Text that ends with a note is read as if it were written in the plan that lists all the note's regions, with no area code. Wherever the writer is, the note may be in any plan's wording or the default one. It needs its round brackets, commas between its regions, and any space that its wording has beside the "%". Its case, other spaces between its words and separators around it don't matter.
+- Text that ends with a note is read as if it were written in the plan that lists all the note's regions, with no area code. Wherever the writer is, the note may be in any plan's wording or the default one. It needs its round brackets, commas between its regions, and any space that its wording has beside the "%". It's compared letter for letter, each in either case, so "ß" doesn't match "SS", nor "ό" an "Ο" with no accent. Other spaces between its words and separators around it don't matter.
 - A note that's just as `format` writes it always means the plan that it's written for, even with full-width brackets around it, or other separators than an opening bracket before it. Any other is refused if the wordings let it mean two plans.
