@@ -10,21 +10,41 @@ pub const montana = Location { region: "US", area_code: "406" }
 
 pub fn at(region: Str) -> Location { Location { region } }
 
-// The demo's plans, and a made-up one that keeps its prefix abroad and has no exit prefix.
-pub fn world() -> Plans {
-  var plans = json.decode_strict<List<Plan>>(demo_plans) catch e { panic("{e}") }
-  plans.push(Plan {
-    country_code: "999",
-    regions: ["ZZ"],
-    domestic_prefix: "06",
-    keeps_prefix_abroad: true,
-    patterns: [Pattern { digits: "1–xxx", national: "06–x–xxx" }],
-  })
+const demo_json: [u8] = embed "demo/plans.json"
 
-  Plans(plans) catch e { panic("{e}") }
+fn demo_plans() -> List<Plan> {
+  json.decode_strict<List<Plan>>(demo_json) catch e { panic("{e}") }
 }
 
-const demo_plans: [u8] = embed "demo/plans.json"
+pub fn demo_plan(code: Str) -> Plan {
+  demo_plans().first_where(plan => plan.country_code == code) else panic("the demo has no {code}")
+}
+
+// The demo's plans, and any others. Each takes the place of the demo's plan for its country code.
+pub fn demo_world(others: [Plan] = []) -> Plans {
+  kept = demo_plans().filter(plan => others.all(other => other.country_code != plan.country_code))
+  Plans(kept + others) catch e { panic("{e}") }
+}
+
+// The demo's plans, and a made-up one that keeps its prefix abroad and has no exit prefix.
+pub fn world() -> Plans {
+  demo_world([
+    Plan {
+      country_code: "999",
+      regions: ["ZZ"],
+      domestic_prefix: "06",
+      keeps_prefix_abroad: true,
+      patterns: [Pattern { digits: "1–xxx", national: "06–x–xxx" }],
+    },
+  ])
+}
+
+pub const japan = Plan {
+  country_code: "81",
+  regions: ["JP"],
+  exit_prefix: "010",
+  domestic_prefix: "0",
+}
 
 pub fn service(digits: Str, only_in: [Text]) -> Pattern {
   Pattern { digits, only_in, service: true }
@@ -140,4 +160,10 @@ pub fn field_after(plans: Plans, keys: Str, reader: Location) -> Text {
   var field = ""
   for key in keys.chars { field = plans.format_partial("{field}{key}", reader).text }
   field
+}
+
+// Returns what a field shows for a text. A bar marks the cursor, in the text and in the result.
+pub fn moved(plans: Plans, typed: Str, reader: Location) -> Text {
+  partial = plans.format_partial(typed.replace("|", ""), reader, cursor: typed.find('|'))
+  "{partial.text[..partial.cursor]}|{partial.text[partial.cursor..]}"
 }

@@ -1,7 +1,9 @@
 // Round brackets around a prefix or a note, of either width.
 
 import dialing { Number, Pattern, Plan, Plans }
-import ../samples { anywhere, at, field_after, plan_nine, varied_world }
+import ../samples {
+  anywhere, at, demo_plan, demo_world, field_after, japan, moved, plan_nine, varied_world,
+}
 
 test "a prefix in full-width brackets is dropped" {
   text = each("+81（0）3 1234 5678", "+81 (0）3 1234 5678", "＋８１（０）３－１２３４－５６７８")
@@ -99,6 +101,31 @@ test "the cursor keeps its side of a bracket at the end" {
     ("(|+", "|+"),
   )
 
-  partial = varied_world().format_partial(typed.replace("|", ""), anywhere, cursor: typed.find('|'))
-  expect "{partial.text[..partial.cursor]}|{partial.text[partial.cursor..]}" == shown
+  expect moved(varied_world(), typed, anywhere) == shown
+}
+
+test "a field keeps a prefix's brackets only after the reader's own exit prefix, whatever the note" {
+  plans = demo_world([japan])
+  text = "00 81 (0)3 1234 5678 (GB only)"
+  expect plans.parse(text, at("US")) == Number("81", "312345678")
+  expect plans.format_partial(text, at("GB")).text == "00 81 (0)312345678 (GB only)"
+  expect plans.format_partial(text, at("US")).text == "00810312345678 (GB only)"
+}
+
+test "in the middle of a number, a field keeps a prefix's brackets only as a pair" {
+  (typed, shown) = each(
+    ("+81 (|312345678", "+81 |312345678"),
+    ("+81 0)|312345678", "+81 0|312345678"),
+    ("+81 (0)|312345678", "+81 (0)|312345678"),
+  )
+
+  expect moved(demo_world([japan]), typed, anywhere) == shown
+}
+
+test "a number that ends inside its pattern's bracket leaves it open, and reads back" {
+  plans =
+    demo_world([Plan { ..demo_plan("49"), patterns: [Pattern { digits: "30 xxxxx (??) ??" }] }])
+  number = Number("49", "301234567")
+  expect plans.format(number, anywhere) == "+49 30 12345 (67"
+  expect plans.parse("+49 30 12345 (67") == number
 }

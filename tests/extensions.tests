@@ -1,7 +1,7 @@
 // Telling a long extension from a second number.
 
 import dialing { Number, NumberError }
-import ../samples { anywhere, at, varied_world }
+import ../samples { anywhere, at, demo_world, varied_world }
 
 test "a second number isn't saved as an extension" {
   text = each(
@@ -48,4 +48,20 @@ test "a comma is a clear label if a plan has it" {
   expect plans.parse(text, each(anywhere, at("DE"), at("GB"))) == number
   expect plans.parse("+44 800 123 4567 -,1234567") == number
   expect plans.parse("+44 800 123 4567, 123 4567") fails :second_number
+}
+
+test "an extension may come before a note" {
+  plans = demo_world()
+  expect plans.parse("020 7946 0958 (ext. 12)（gb only）.") == Number("44", "2079460958", "12")
+  expect plans.parse("020 7946 0958, 123456(GB only)") == Number("44", "2079460958", "123456")
+  expect plans.parse("020 7946 0958, 1234567（gb only）") fails :second_number
+}
+
+test "a short or unbroken second number passes as an extension" {
+  (ending, extension) = each((", 116 123", "116123"), (" x02079460959", "02079460959"))
+  expect demo_world().parse("+44 20 7946 0958{ending}") == Number("44", "2079460958", extension)
+}
+
+test "a label that's only like a common one is refused" {
+  expect demo_world().parse("+44 20 7946 0958{each(", x12", " ext: 12")}") fails :not_digits
 }

@@ -3,7 +3,7 @@
 import dialing { Form, Location, Number, Pattern, Plan, PlanError, Plans }
 import json
 import ../samples {
-  anywhere, at, berlin, field_after, limited_world, plan_nine, service, varied_world,
+  anywhere, at, berlin, demo_world, field_after, limited_world, plan_nine, service, varied_world,
 }
 
 test "a number can only be limited to its plan's regions, in either case" {
@@ -85,6 +85,12 @@ test "a note says which plan a text is read in, wherever the writer is" {
 
   expect limited_world().parse(text, each(anywhere, at("US"), at("GB"), berlin)) == number
 }
+
+test "a remark that looks like a note is read as one" {
+  expect demo_world().parse("312 555 0123 (IT only)", at("US")) == Number("39", "3125550123")
+}
+
+expect demo_world().parse("(GB only)") fails :no_digits
 
 test "a text with a note has no area code" {
   expect limited_world().parse("216117 (DE only)", berlin) fails :unrecognized

@@ -1,5 +1,5 @@
 import dialing { Location, Number, Pattern, Plan, Plans }
-import ../samples { anywhere, at, london, montana, world }
+import ../samples { anywhere, at, demo_world, london, montana, world }
 
 test "every form of a number reads as the same one" {
   text = each(
@@ -61,6 +61,10 @@ test "digits that could be two numbers are taken as prefixed, or else as local" 
   plans = Plans([Plan { country_code: "9", regions: ["ZZ"], domestic_prefix: "8", patterns }])
   home = Location { region: "ZZ", area_code: "2" }
   expect plans.parse(each("82112", "112"), home).digits == "2112"
+}
+
+test "with an area code, whatever has a local number's length is taken as local" {
+  expect demo_world().parse("(212) 555-0", montana) == Number("1", "4062125550")
 }
 
 test "an area code that isn't digits is ignored" {

@@ -1,5 +1,7 @@
 import dialing { Location, Number, Pattern, Plan, Plans }
-import ../samples { anywhere, at, field_after, london, montana, world }
+import sim
+import tasks
+import ../samples { anywhere, at, demo_world, field_after, london, montana, moved, world }
 
 fn shown(typed: Str, reader: Location) -> Text { world().format_partial(typed, reader).text }
 
@@ -82,42 +84,48 @@ test "each digit's position is reported" {
   expect partial.text == "(406) 55x1" and partial.positions == [1, 2, 3, 6, 7, 9]
 }
 
-// A bar marks the cursor, in what's typed and in the result.
-fn moved(typed: Str) -> Text {
-  partial = world().format_partial(typed.replace("|", ""), at("US"), cursor: typed.find('|'))
-  "{partial.text[..partial.cursor]}|{partial.text[partial.cursor..]}"
-}
+fn moved_in_us(typed: Str) -> Text { moved(world(), typed, at("US")) }
 
 test "the cursor follows its digit" {
-  expect moved("(4065|") == "(406) 5|"
-  expect moved("(406) 75|55-012") == "(406) 75|5-5012"
-  expect moved("(4096|) 555") == "(409) 6|55-5"
-  expect moved("|406") == "|(406"
-  expect moved("４０|６") == "(40|6"
-  expect moved("+9990612|3") == "+999 061–2|3"
+  expect moved_in_us("(4065|") == "(406) 5|"
+  expect moved_in_us("(406) 75|55-012") == "(406) 75|5-5012"
+  expect moved_in_us("(4096|) 555") == "(409) 6|55-5"
+  expect moved_in_us("|406") == "|(406"
+  expect moved_in_us("４０|６") == "(40|6"
+  expect moved_in_us("+9990612|3") == "+999 061–2|3"
 }
 
 test "the cursor can move through separators, and a backspace steps over one" {
-  expect moved("(406) |555") == "(406) |555"
-  expect moved("(406)|555") == "(406)| 555"
-  expect moved("(406) |") == "(406|"
+  expect moved_in_us("(406) |555") == "(406) |555"
+  expect moved_in_us("(406)|555") == "(406)| 555"
+  expect moved_in_us("(406) |") == "(406|"
 }
 
 test "the cursor isn't left inside a character" {
   // An em dash and the plan's en dash differ only in their last byte.
-  expect moved(each("+999 061—|23", "+999 061-|23")) == "+999 061|–23"
+  expect moved_in_us(each("+999 061—|23", "+999 061-|23")) == "+999 061|–23"
 }
 
 test "the cursor keeps its side of a plus, and its place in an extension's label" {
-  expect moved(each("+|", " +|", "＋ |")) == "+|"
-  expect moved("+|x44") == "+|x44"
-  expect moved("|+44") == "|+44"
-  expect moved("(+|44") == "+|44"
-  expect moved("4065 ex|t. 1") == "(406) 5 ex|t. 1"
+  expect moved_in_us(each("+|", " +|", "＋ |")) == "+|"
+  expect moved_in_us("+|x44") == "+|x44"
+  expect moved_in_us("|+44") == "|+44"
+  expect moved_in_us("(+|44") == "+|44"
+  expect moved_in_us("4065 ex|t. 1") == "(406) 5 ex|t. 1"
 }
 
 expect world().format_partial("4065 ex", at("US")).cursor == "(406) 5 ex".size
 expect world().format_partial("４０", at("US"), cursor: 4).cursor == 2
+
+test "the cursor may be at the end of the text, but past it a field panics" {
+  plans = demo_world()
+  expect moved(plans, "4065|", at("US")) == "(406) 5|"
+
+  sim.allow_panics(1)
+  expect tasks.isolated(
+    () => plans.format_partial("4065", at("US"), cursor: 5)
+  ) fails tasks.StopReport { reason: :panic, .. }
+}
 
 test "a number that's typed as it's shown ends up the same, and reads back" {
   number = each(

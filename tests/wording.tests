@@ -2,7 +2,7 @@
 
 import dialing { Form, Number, Pattern, Plan, PlanError, Plans }
 import json
-import ../samples { anywhere, at, field_after, plan_nine, service }
+import ../samples { anywhere, at, demo_plan, demo_world, field_after, plan_nine, service }
 
 fn worded_world(german: Str = "nur %") -> Plans {
   Plans([
@@ -99,6 +99,15 @@ test "a wording's case and spaces don't matter" {
   )
 
   expect worded_world(wording).parse("911{ending}") == Number("1", "911")
+}
+
+test "a note is compared letter for letter, so capitals that respell a word are refused" {
+  (wording, alike, respelled) =
+    each(("μόνο %", "ΜΌΝΟ", "ΜΟΝΟ"), ("ausschließlich %", "Ausschließlich", "AUSSCHLIESSLICH"))
+
+  plans = demo_world([Plan { ..demo_plan("49"), note_wording: wording }])
+  expect plans.parse("020 7946 0958 ({alike} GB)") == Number("44", "2079460958")
+  expect plans.parse("020 7946 0958 ({respelled} GB)") fails :not_digits
 }
 
 test "words that are no plan's wording are refused" {
