@@ -10,15 +10,13 @@ import unicode
 import ./core/country { Country, Rule }
 import ./core/entry { Entry, keeps_ending, without_separators }
 import ./core/forms
-import ./core/layout {
-  Draft, Gap, Written, digits_in, has_closing, laid_out, locates, with_ascii_brackets,
-}
+import ./core/layout { Draft, Gap, Written, digits_in, laid_out, locates }
 import ./core/mask
-import ./core/note { Wording }
-import ./core/note_index { NoteIndex }
+import ./core/note_reader { NoteReader, split_after_digits }
 import ./core/number as numbers
 import ./core/plan as plans
 import ./core/reading { Route, check_plausible }
+import ./core/wording { Wording, default_wording }
 
 pub type Digits = layout.Digits
 pub type Form = forms.Form
@@ -41,12 +39,7 @@ pub data Location {
 }
 
 // Numbering plans that have been checked. Make one and keep it.
-pub type Plans {
-  countries: List<Country>,
-  // The default wording and the plans' own, once each.
-  wordings: List<Wording>,
-  notes: NoteIndex,
-}
+pub type Plans { countries: List<Country>, notes: NoteReader }
   claim every j, later in @countries {
     every i in 0..j { @countries[i].is_apart_from(later) }
   }
@@ -58,7 +51,7 @@ pub fn Plans.new(supplied: [Plan]) -> Plans fails PlanError {
       and every i, plan in supplied { result.countries[i].follows(plan) }
   }
 
-  var checked = Plans { countries: [], wordings: [note.default_wording], notes: NoteIndex() }
+  var checked = Plans { countries: [], notes: NoteReader() }
   for plan in supplied {
     checked.add(plan) catch problem { fail PlanError { country_code: plan.country_code, problem } }
   }
@@ -86,7 +79,6 @@ fn Plans.add(edit self, plan: Plan) fails PlanProblem {
   }
 
   @notes.add(country, @countries)
-  @wordings.push_unique(country.note_wording)
   @countries.push(country)
 }
 
@@ -99,12 +91,6 @@ fn Plans.country_at(self, region: Str) -> read Country? {
   }
 
   @countries.first_where(country => country.has_region(region))
-}
-
-fn Plans.country_listing(self, regions: [Str]) -> read Country? {
-  from self
-
-  @countries.first_where(country => regions.all(region => country.has_region(region)))
 }
 
 fn Plans.country_of(self, number: Number) -> read Country? {
@@ -179,7 +165,7 @@ fn Plans.wording_for(self, reader: Location) -> Wording {
     result.follows("% only")
   }
 
-  @country_at(reader.region)?.note_wording else note.default_wording
+  @country_at(reader.region)?.note_wording else default_wording
 }
 
 // Whether the number's pattern lists regions, and the reader is in none of them.
@@ -351,16 +337,16 @@ pub proof fn note_leads_home(world: Plans, number: Number, reader: Location, wri
 
   spec text = world.format(number, reader)
   spec source = world.source_of(text, writer)
-  claim source.0.bytes + world.note_for(number, reader) == text.bytes
-  claim source.1?.code == number.country_code and source.2.is_empty()
+  claim source.text.bytes + world.note_for(number, reader) == text.bytes
+  claim source.home?.code == number.country_code and source.area_code.is_empty() and source.has_note
 
   note_is_indexed(world, number, reader)
   spec ending = world.note_for(number, reader)
   prove every byte in ending { not byte.is_digit() }
   prove text.bytes.ends_with(ending)
   prove text.size > ending.size and text[text.size - ending.size - 1].is_digit()
-  prove note.split_after_digits(text).1.size == ending.size
-  prove note.split_after_digits(text).1.bytes == ending
+  prove split_after_digits(text).1.size == ending.size
+  prove split_after_digits(text).1.bytes == ending
 }
 
 proof fn note_is_indexed(world: Plans, number: Number, reader: Location) {
@@ -370,11 +356,11 @@ proof fn note_is_indexed(world: Plans, number: Number, reader: Location) {
     and world.notes.codes.get(world.wording_for(reader).write(rule.only_in)) == number.country_code
 
   if world.country_of(number) is some(home) and world.rule_of(number) is some(rule) {
-    if world.country_at(reader.region) is some(own) and own.note_wording != note.default_wording {
+    if world.country_at(reader.region) is some(own) and own.note_wording != default_wording {
       prove own.regions.any(region => rule.excludes(region))
     } else {
       prove rule.excludes("")
-      prove world.notes.covers(home, note.default_wording, [""])
+      prove world.notes.covers(home, default_wording, [""])
     }
   }
 }
@@ -489,15 +475,14 @@ pub fn Plans.parse(self, text: Str, writer: Location = Location {}) -> Number fa
     }
   }
 
-  (written, home, area_code) = @source_of(text, writer)
-  entry = Entry(written)
+  source = @source_of(text, writer)
+  entry = Entry(source.text)
   extension = @extension_in(entry) else fail :not_digits
   if entry.digits.is_empty() { fail :no_digits }
 
-  match Route(entry, @countries, home, area_code) {
+  match Route(entry, @countries, source.home, source.area_code) {
     :known(call) => {
-      has_note = written.size < text.size
-      digits = call.subscriber(entry.first_break(), has_note) else fail :unrecognized
+      digits = call.subscriber(entry.first_break(), source.has_note) else fail :unrecognized
       check_plausible(call.country, digits)
       number = Number(call.country.code, digits, extension)
       prove @countries.has(call.country)
@@ -510,76 +495,30 @@ pub fn Plans.parse(self, text: Str, writer: Location = Location {}) -> Number fa
   }
 }
 
-// Returns a text without its note, and the plan and the area code that it's read with.
-fn Plans.source_of(self, text: Str, writer: Location) -> (Str, read Country?, Str) {
+// A text without its note, and the plan and the area code that it's read with.
+data Source { text: Str, home: read Country?, area_code: Str, has_note: Bool }
+
+fn Plans.source_of(self, text: Str, writer: Location) -> Source {
   from self, text, writer
 
-  claim if result.1 is some(home) { @countries.has(home) }
-
-  if @cut_note(text) is some((before, home)) { return (before, home, "") }
-  (text, @country_at(writer.region), writer.area_code)
-}
-
-// Returns what comes before a note in any wording, and the plan that lists its regions.
-fn Plans.cut_note(self, text: Str) -> (Str, read Country)? {
-  from self, text
-
-  claim if result is some((_, home)) { @countries.has(home) }
+  claim if result.home is some(home) { @countries.has(home) }
 
   // A note that `format` writes leads to the plan that it's written for.
   claim every home in @countries {
-    (written, last) = note.split_after_digits(text)
+    (written, last) = split_after_digits(text)
     if last.ends_with(")") and @notes.codes.get(last) == home.code {
-      result is some((before, found)) and before == written and found == home
+      result.has_note
+        and result.text == written
+        and result.home == home
+        and result.area_code.is_empty()
     }
   }
 
-  (number, ending) = note.split_after_digits(text)
-  if not has_closing(ending) { return none }
-  home = @country_noted(ending) else return @cut_typed_note(text)
-  (number, home)
-}
-
-// Returns the plan that `format` writes this note for, with the space before it.
-fn Plans.country_noted(self, written: Str) -> read Country? {
-  from self
-
-  code = try @notes.codes.get(written)
-  @countries.first_where(country => country.code == code)
-}
-
-// The same, for a note that isn't just as `format` writes it.
-fn Plans.cut_typed_note(self, text: Str) -> (Str, read Country)? {
-  from self, text
-
-  claim if result is some((_, home)) { @countries.has(home) }
-
-  // Its own brackets' width and the separators before them don't change which plan it's for.
-  if note.cut_at_brackets(text) is some((before, inside)) {
-    if @country_noted(" ({inside})") is some(home) { return (before, home) }
+  if @notes.cut(text, @countries) is some(noted) {
+    return Source { text: noted.before, home: noted.home, area_code: "", has_note: true }
   }
 
-  plain = with_ascii_brackets(text)
-
-  // How many characters come before the note, and its plan.
-  var found: (Int, read Country)? = none
-  for wording in @wordings {
-    noted = wording.cut(plain) else continue
-    home = @country_listing(noted.regions) else continue
-    start = noted.before.char_count()
-    if found is some((earlier, other)) {
-      // Asking again is better than saving a stranger's number.
-      if other.code != home.code { return none }
-
-      // A note that has brackets of its own can end like a shorter one.
-      if earlier <= start { continue }
-    }
-
-    found = (start, home)
-  }
-
-  (start, home) = try found
-  (text.first_chars(start), home)
+  Source { text, home: @country_at(writer.region), area_code: writer.area_code, has_note: false }
 }
 
 // These are in lower case, with no separators. The plans' own labels count too.

@@ -3,8 +3,8 @@
 import unicode
 import ./layout { Digits, Gap, Layout, has_brackets, has_opening }
 import ./mask { Mask, Numbers }
-import ./note { Wording }
 import ./plan { Label, Pattern, Plan, PlanProblem, Region }
+import ./wording { Wording }
 
 pub type Country {
   pub readonly code: Digits,

@@ -1,0 +1,46 @@
+// Writes the note that says where a number can be dialed, such as " (US, CA only)".
+
+import unicode
+import ./layout { Gap, digits_in }
+import ./plan { Region }
+
+// What a note has on each side of its regions.
+pub data Wording { before: Gap, after: Gap }
+
+pub const default_wording = Wording { before: "", after: " only" }
+
+// Whether this is what's on each side of the source's one "%".
+pub spec fn Wording.follows(self, source: Str) -> Bool {
+  source.bytes == @before.bytes + "%".bytes + @after.bytes
+    and not @before.has('%')
+    and not @after.has('%')
+}
+
+pub fn Wording.parse(source: Str) -> Wording? {
+  claim if result is some(wording) { wording.follows(source) }
+
+  chars = source.char_list()
+  if chars.any(unicode.is_digit) or not chars.any(unicode.is_letter) { return none }
+
+  (before, rest) = source.cut('%')
+  after = try rest
+  if after.has('%') { return none }
+  Wording { before: try Gap.of(before), after: try Gap.of(after) }
+}
+
+pub fn Wording.count(self, part: Str) -> Int { @before.count(part) + @after.count(part) }
+
+pub fn Wording.write(self, regions: [Region]) -> Text {
+  claim result.bytes
+    == " (".bytes + @before.bytes + regions.join(", ").bytes + @after.bytes + ")".bytes
+  claim digits_in(result).is_empty()
+
+  proof joined_has_no_digit(regions)
+  " (" + @before + regions.join(", ") + @after + ")"
+}
+
+proof fn joined_has_no_digit(regions: [Region]) {
+  claim every byte in regions.join(", ").bytes { not byte.is_digit() }
+
+  if regions.size > 1 { joined_has_no_digit(regions[..regions.size - 1]) }
+}
