@@ -6,9 +6,9 @@ pub module
 // Numbers come from strangers, so every index and conversion has to be proved safe.
 must only panic explicitly
 
-import unicode
 import ./core/country { Country, Rule }
-import ./core/entry { Entry, keeps_ending, without_separators }
+import ./core/entry { Entry, keeps_ending }
+import ./core/extension { Extension }
 import ./core/forms
 import ./core/layout { Draft, Gap, Written, digits_in, laid_out, locates }
 import ./core/mask
@@ -477,17 +477,17 @@ pub fn Plans.parse(self, text: Str, writer: Location = Location {}) -> Number fa
 
   source = @source_of(text, writer)
   entry = Entry(source.text)
-  extension = @extension_in(entry) else fail :not_digits
+  extension = Extension.find(entry, @countries) else fail :not_digits
   if entry.digits.is_empty() { fail :no_digits }
 
   match Route(entry, @countries, source.home, source.area_code) {
     :known(call) => {
       digits = call.subscriber(entry.first_break(), source.has_note) else fail :unrecognized
       check_plausible(call.country, digits)
-      number = Number(call.country.code, digits, extension)
+      number = Number(call.country.code, digits, extension.digits)
       prove @countries.has(call.country)
       prove @country_of(number) == call.country
-      if @has_second_number(entry) { fail :second_number }
+      if extension.is_second_number(@countries) { fail :second_number }
       number
     }
     :unknown_code(_) => fail :unknown_country_code
@@ -519,40 +519,4 @@ fn Plans.source_of(self, text: Str, writer: Location) -> Source {
   }
 
   Source { text, home: @country_at(writer.region), area_code: writer.area_code, has_note: false }
-}
-
-// These are in lower case, with no separators. The plans' own labels count too.
-const common_extension_labels: List<Text> = ["x", "ext", ",ext", ";ext=", "extension", "#", ","]
-
-// Returns the extension, which may be empty, or none if anything else follows the number.
-fn Plans.extension_in(self, entry: Entry) -> Digits? {
-  at = entry.first_mark() else return ""
-  label = without_separators(entry.gaps[at])
-  is_label = common_extension_labels.has(label.lower_ascii()) or @has_label(label)
-  if not is_label or at == 0 or at == entry.digits.size { return none }
-
-  // "x12/34" is two extensions, and not 1234.
-  is_single = entry.gaps[at + 1..entry.digits.size].all(gap => gap.is_blank())
-  is_last = not mask.is_mark(entry.gaps[entry.digits.size])
-  if is_single and is_last { entry.digits[at..] } else { none }
-}
-
-// Whether this is some plan's extension label, without its separators.
-fn Plans.has_label(self, label: Str) -> Bool {
-  @countries.any(
-    each => unicode.equals_no_case(without_separators(Entry(each.extension_label).gaps[0]), label)
-  )
-}
-
-// Any more digits than this could be a number of their own.
-const short_extension_size = 6
-
-// Whether the digits after the label are likelier to be another number than an extension. Those
-// that `format` writes never are, since they're one run after a plan's label or the default one.
-fn Plans.has_second_number(self, entry: Entry) -> Bool {
-  at = entry.first_mark() else return false
-  if entry.digits.size - at <= short_extension_size { return false }
-
-  is_broken = entry.gaps[at + 1..entry.digits.size].any(gap => not gap.is_empty())
-  is_broken or (without_separators(entry.gaps[at]) == "," and not @has_label(","))
 }
