@@ -6,6 +6,7 @@ pub module
 // Numbers come from strangers, so every index and conversion has to be proved safe.
 must only panic explicitly
 
+import ./core/characters { is_mark }
 import ./core/country { Country, Rule }
 import ./core/entry { Entry, keeps_ending }
 import ./core/extension { Extension }
@@ -197,7 +198,7 @@ pub fn Plans.format_partial(self, typed: Str, reader: Location, cursor: Size? = 
   // From any letter or sign that follows a digit, the text stays as it is. So an extension is never
   // joined to the number.
   claim every at, gap in Entry(typed).gaps {
-    if at > 0 and mask.is_mark(gap) { result.text.bytes.ends_with(Entry(typed).spelling_from(at)) }
+    if at > 0 and is_mark(gap) { result.text.bytes.ends_with(Entry(typed).spelling_from(at)) }
   }
 
   // The cursor comes after exactly the digits that it was after, and never inside a character.
@@ -211,7 +212,7 @@ pub fn Plans.format_partial(self, typed: Str, reader: Location, cursor: Size? = 
   shown = entry.regrouped(route.grouped().layout, route.ending(entry))
   Written { text, positions } = shown.write()
   prove every at, gap in entry.gaps {
-    if at > 0 and mask.is_mark(gap) { text.bytes.ends_with(entry.spelling_from(at)) }
+    if at > 0 and is_mark(gap) { text.bytes.ends_with(entry.spelling_from(at)) }
   } by {
     keeps_ending(entry, shown, at)
   }

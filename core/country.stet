@@ -1,7 +1,8 @@
 // A plan that has been checked, and the choice among its patterns.
 
 import unicode
-import ./layout { Digits, Gap, Layout, has_brackets, has_opening }
+import ./characters { has_opening }
+import ./layout { Digits, Gap, Layout, has_brackets }
 import ./mask { Mask, Numbers }
 import ./plan { Label, Pattern, Plan, PlanProblem, Region }
 import ./wording { Wording }

@@ -1,11 +1,11 @@
 // Finds the digits in what a person has typed.
 
 import unicode
+import ./characters { has_closing, has_opening, is_mark, openings_in, without_separators }
 import ./layout {
-  Digits, Gap, Layout, Written, digits_in, end_of, has_brackets, has_closing, has_opening,
-  is_spaced, laid_out, locates, spread,
+  Digits, Gap, Layout, Written, digits_in, end_of, has_brackets, is_spaced, laid_out, locates,
+  spread,
 }
-import ./mask { is_mark, is_separator }
 
 // A text, cut at its digits. There's a gap before each digit, and one more at the end.
 pub type Entry { pub readonly digits: Digits, pub readonly gaps: Layout }
@@ -104,14 +104,7 @@ pub fn Entry.ends_in_bracket(self, start: Size) -> Bool {
 
 // Returns the opening brackets that follow the last digit.
 pub fn Entry.last_openings(self) -> Gap {
-  if @digits.is_empty() { return "" }
-
-  var found = ""
-  for char in @gaps[@digits.size].chars {
-    if char == '(' { found.add("(") } else if char == '（' { found.add("（") }
-  }
-
-  found
+  if @digits.is_empty() { "" } else { openings_in(@gaps[@digits.size]) }
 }
 
 // Returns this entry with a new layout for its dialed digits. If only separators follow those, the
@@ -162,10 +155,6 @@ pub fn Entry.offset_after(self, passed: Entry, positions: [Size]) -> Int {
     0 < count and count == @digits.size and (has_opening(typed) or has_closing(typed))
   if is_past_bracket and not gap.starts_with(typed) { return start + gap.size }
   start + gap.common_prefix(typed).size
-}
-
-pub fn without_separators(text: Str) -> Text {
-  Text.from_chars(text.char_list().filter(char => not is_separator(char)))
 }
 
 // Changing the gaps before `at` leaves the text from there on as it was.

@@ -1,10 +1,10 @@
 // Reads the extension that follows a number, and tells it from a second number.
 
 import unicode
+import ./characters { is_mark, without_separators }
 import ./country { Country }
-import ./entry { Entry, without_separators }
+import ./entry { Entry }
 import ./layout { Digits }
-import ./mask { is_mark }
 
 // These are in lower case, with no separators. The plans' own labels count too.
 const common_labels: List<Text> = ["x", "ext", ",ext", ";ext=", "extension", "#", ","]

@@ -1,6 +1,8 @@
 // Puts text between digits. Every form of a number is written by `spread`, and what it puts in
 // can't hold a digit, so no plan can change the digits themselves.
 
+import ./characters { has_closing, has_opening }
+
 pub type Digits = Text where it.bytes.all(byte => byte.is_digit())
 
 // What stands before a digit, such as ") " or " ext. ". Most are empty.
@@ -8,11 +10,6 @@ pub type Gap = Text where it.bytes.all(byte => not byte.is_digit())
 
 // The gap before each digit of a number.
 pub type Layout = List<Gap>
-
-// A round bracket means the same in either width.
-pub fn has_opening(text: Str) -> Bool { text.has('(') or text.contains("（") }
-pub fn has_closing(text: Str) -> Bool { text.has(')') or text.contains("）") }
-pub fn with_ascii_brackets(text: Str) -> Text { text.replace("（", "(").replace("）", ")") }
 
 // Whether a layout puts the `size` digits at `start` in brackets of their own.
 pub fn has_brackets(layout: [Gap], start: Size, size: Size) -> Bool {

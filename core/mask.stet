@@ -1,7 +1,7 @@
 // Says which numbers a pattern such as "[2-9]xx-xxxx" matches, and how specific it is.
 
 import big { Nat }
-import unicode
+import ./characters { is_separator }
 import ./layout { Layout }
 
 part proofs/breadth
@@ -66,16 +66,6 @@ MaskError is Shown {
     }
   }
 }
-
-// Whether a character only sets digits apart, and means nothing to someone who is dialing.
-pub fn is_separator(char: Char) -> Bool {
-  char.is_space()
-    or char is '(' | ')' | '（' | '）' | '.' | '/' | '·' | '−' | '~'
-    or unicode.category(char) is :dash_punctuation | :format
-}
-
-// Whether a text between digits means something, as " ext. " or "#" does.
-pub fn is_mark(text: Str) -> Bool { text.char_list().any(char => not is_separator(char)) }
 
 pub fn Mask.parse(source: Str) -> Mask fails MaskError {
   var sets = List<DigitSet>(), layout: Layout = [], optional = 0, gap = "", rest = source

@@ -1,9 +1,11 @@
 // Reads the note at the end of a text, and says which plan it's for.
 
 import unicode
+import ./characters {
+  has_closing, is_closing, is_mark, is_opening, is_separator, with_ascii_brackets,
+}
 import ./country { Country }
-import ./layout { Digits, has_closing, with_ascii_brackets }
-import ./mask { is_mark, is_separator }
+import ./layout { Digits }
 import ./plan { PlanProblem }
 import ./wording { Wording, default_wording }
 
@@ -73,9 +75,9 @@ fn NoteReader.look_up(self, note: Str, countries: [Country]) -> read Country? {
 fn between_brackets(ending: Str) -> (Int, Str)? {
   var inside = ending
   while inside.next_char() is some(char) and is_separator(char) {
-    if folded(char) != '(' { continue }
+    if not is_opening(char) { continue }
     size = char.utf8_size() + inside.size
-    return if folded(try inside.next_back()) == ')' { (size, inside) } else { none }
+    return if is_closing(try inside.next_back()) { (size, inside) } else { none }
   }
 
   none
@@ -118,13 +120,11 @@ fn cut_in_wording(text: Str, wording: Wording) -> (Str, List<Str>)? {
 
   // The note's brackets lie outside the wording's own, which needn't be in pairs.
   var before = text
-  for _ in 0..=wording.count("(") + wording.count("（") {
-    before = before[..try before.find_last('(')]
-  }
+  for _ in 0..=wording.count(is_opening) { before = before[..try before.find_last('(')] }
 
   opened = try text.last_bytes(text.size - before.size).strip_prefix("(")
   var after = opened
-  for _ in 0..=wording.count(")") + wording.count("）") { after = try after.cut(')').1 }
+  for _ in 0..=wording.count(is_closing) { after = try after.cut(')').1 }
   inside = try opened.first_bytes(opened.size - after.size).strip_suffix(")")
 
   listed = try strip_words(try strip_words(inside, wording.before, :start), wording.after, :end)
@@ -162,12 +162,9 @@ fn next_from(side: Side, edit text: Str) -> Char? {
 // A field turns a full-width plus into an ASCII one, even in a note. A bracket's width never
 // matters.
 fn folded(char: Char) -> Char {
-  match char {
-    '＋' => '+'
-    '（' => '('
-    '）' => ')'
-    else => unicode.fold_char(char)
-  }
+  if is_opening(char) { return '(' }
+  if is_closing(char) { return ')' }
+  if char == '＋' { '+' } else { unicode.fold_char(char) }
 }
 
 // Whether each note that readers in these regions get for a country's numbers leads to it.

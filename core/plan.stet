@@ -1,8 +1,9 @@
 // A numbering plan as the caller describes it, and the mistakes that it can have.
 
 import json { Json }
+import ./characters { is_mark }
 import ./layout { Gap }
-import ./mask { MaskError, is_mark }
+import ./mask { MaskError }
 
 // How the numbers under one country code are written and dialed.
 pub data Plan {

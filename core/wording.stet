@@ -28,7 +28,19 @@ pub fn Wording.parse(source: Str) -> Wording? {
   Wording { before: try Gap.of(before), after: try Gap.of(after) }
 }
 
-pub fn Wording.count(self, part: Str) -> Int { @before.count(part) + @after.count(part) }
+// Returns how many of its characters pass a test.
+pub fn Wording.count(self, is_counted: fn(Char) -> Bool) -> Int {
+  var count = 0
+  for char in @before.chars {
+    if is_counted(char) { count += 1 }
+  }
+
+  for char in @after.chars {
+    if is_counted(char) { count += 1 }
+  }
+
+  count
+}
 
 pub fn Wording.write(self, regions: [Region]) -> Text {
   claim result.bytes

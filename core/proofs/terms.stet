@@ -76,7 +76,7 @@ spec fn Plans.shown_abroad(self, number: Number, exit: [u8]) -> [u8] {
 }
 
 spec fn Plans.label_for(self, reader: Location) -> Gap {
-  claim mask.is_mark(result)
+  claim is_mark(result)
 
   if @country_at(reader.region) is some(home) {
     home.extension_label
