@@ -19,11 +19,18 @@ pub data Call {
   // The digits after those, and the ways to read them.
   digits: Digits,
   readings: List<Reading>,
-  // Whether a country code is followed by brackets that could hold just the domestic prefix.
-  is_bracketed: Bool = false,
-  // Whether all that follows a country code is the domestic prefix, or its start, in a bracket.
-  ends_in_prefix: Bool = false,
+  brackets: PrefixBrackets = :absent,
 }
+
+// How far the brackets that could hold the domestic prefix have come, right after a country code.
+pub type PrefixBrackets =
+  | absent
+  // Nothing but the prefix or its start follows an opening one, as in "+81 (" or "+81 (0".
+  | open
+  // They hold the prefix, and only separators follow, as in "+81 (0)".
+  | just_closed
+  // They hold as many digits as the prefix has, in any other text, as in "+81 (0)3".
+  | closed
 
 // The forms that can be dialed. A restricted one is read as one of these.
 pub type Reach = local | national | international
@@ -85,13 +92,21 @@ fn route_abroad(entry: Entry, countries: [Country], exit_prefix: Digits) -> Rout
 
   start = leaving(exit_prefix, country.code)
   digits = foreign[country.code.size..]
-  is_bracketed = entry.is_bracketed(start.digits.size, country.domestic_prefix.size)
-  ends_in_prefix = not country.domestic_prefix.is_empty()
-    and country.domestic_prefix.starts_with(digits)
-    and entry.ends_in_bracket(start.digits.size)
+  brackets = prefix_brackets(entry, start.digits.size, digits, country.domestic_prefix)
+  readings = abroad(country, digits, brackets)
+  :known(Call { country, start, digits, readings, brackets })
+}
 
-  readings = abroad(country, digits, is_bracketed)
-  :known(Call { country, start, digits, readings, is_bracketed, ends_in_prefix })
+// `digits` are those that follow a country code, which ends at `start`.
+fn prefix_brackets(entry: Entry, start: Size, digits: Str, prefix: Str) -> PrefixBrackets {
+  require start <= entry.digits.size
+
+  is_paired = entry.is_bracketed(start, prefix.size)
+  if not prefix.is_empty() and prefix.starts_with(digits) and entry.ends_in_bracket(start) {
+    return if is_paired { :just_closed } else { :open }
+  }
+
+  if is_paired { :closed } else { :absent }
 }
 
 // Returns the ways to read digits that are dialed inside a country, likeliest first.
@@ -104,12 +119,12 @@ fn at_home(home: Country, area_code: Str, digits: Digits) -> List<Reading> {
 }
 
 // Returns the ways to read the digits after a country code, likeliest first.
-fn abroad(country: Country, digits: Digits, is_prefix_bracketed: Bool) -> List<Reading> {
+fn abroad(country: Country, digits: Digits, brackets: PrefixBrackets) -> List<Reading> {
   whole = Reading { form: :international, rest: digits }
   prefixed = with_prefix(:international, country, digits) else return [whole]
   if country.keeps_prefix_abroad { return [prefixed] }
   rivals = prefix_rivals(country, digits)
-  if is_prefix_bracketed {
+  if brackets is :just_closed | :closed {
     // Brackets that a pattern could have put there say nothing about a prefix. It may be one that
     // only matched before the number was edited, or that left one for an extension's label to
     // close.
@@ -236,24 +251,34 @@ pub fn Route.grouped(self) -> Draft {
 // a note may turn out to need. It adds none, since they'd come back each time they were deleted.
 pub fn Route.ending(self, entry: Entry) -> Gap {
   match self {
-    :known(call) if call.ends_in_prefix and call.digits.is_empty() => " ("
-    :known(call) if call.ends_in_prefix and call.is_bracketed => ")" + entry.last_openings()
+    :known(call) if call.brackets == :open and call.digits.is_empty() => prefix_opening
+    :known(call) if call.brackets == :just_closed => prefix_closing + entry.last_openings()
     else => entry.last_openings()
   }
 }
 
+// What a field writes on each side of a bracketed prefix, however it was typed.
+const prefix_opening: Gap = " ("
+const prefix_closing: Gap = ")"
+
+// Adds a prefix in brackets, and then the rest. If there's no rest, the bracket is left open.
+fn bracketed(take start: Draft, prefix: Digits, rest: Digits, layout: [Gap] = []) -> Draft {
+  opened = start.then(prefix_opening, prefix)
+  if rest.is_empty() { opened } else { opened.then(prefix_closing, rest, layout) }
+}
+
 // Goes by a reading that could be dialed as it is, or else by the first that could come to match.
 fn Call.grouped(self) -> Draft {
-  if @ends_in_prefix { return @start.then(" (", @digits) }
+  if @brackets is :open | :just_closed { return bracketed(@start, @digits, "") }
 
   first = @readings.find_where(reading => reading.is_dialable(@country)) else 0
   for reading in @readings[first..] {
-    if reading.grouped(@country, @start, @is_bracketed) is some(draft) { return draft }
+    if reading.grouped(@country, @start, @brackets) is some(draft) { return draft }
   }
 
   // Without its brackets, `parse` would take this prefix for part of the number.
-  if @is_bracketed and with_prefix(:international, @country, @digits) is some(prefixed) {
-    return @start.then(" (", prefixed.prefix).then(")", prefixed.rest)
+  if @brackets == :closed and with_prefix(:international, @country, @digits) is some(prefixed) {
+    return bracketed(@start, prefixed.prefix, prefixed.rest)
   }
 
   @start.then(if @start.digits.is_empty() { "" } else { " " }, @digits)
@@ -261,7 +286,7 @@ fn Call.grouped(self) -> Draft {
 
 // After a country code, brackets tell `parse` to drop a domestic prefix. So they're only written
 // there if they were typed, or else a wrong guess at an unfinished number would lose a digit.
-fn Reading.grouped(self, country: Country, start: Draft, is_bracketed: Bool) -> Draft? {
+fn Reading.grouped(self, country: Country, start: Draft, brackets: PrefixBrackets) -> Draft? {
   claim if result is some(draft) { draft.digits.size == start.digits.size + @size() }
 
   rule = try country.likeliest_rule(@subscriber(), @among())
@@ -277,11 +302,14 @@ fn Reading.grouped(self, country: Country, start: Draft, is_bracketed: Bool) -> 
       after_code(start, @prefix, @rest, rule.mask.layout)
     :international if @prefix.is_empty() => {
       starts_like_prefix = has_prefix(@rest, country.domestic_prefix)
-      if is_bracketed or not starts_like_prefix { return start.then(" ", @rest, rule.mask.layout) }
+      if brackets == :closed or not starts_like_prefix {
+        return start.then(" ", @rest, rule.mask.layout)
+      }
+
       start.then(" ", @rest, unbracketed(rule.mask.layout, country.domestic_prefix.size))
     }
     // This prefix isn't dialed, but a digit that was typed has to stay, so it's set apart.
-    :international if is_bracketed => start.then(" (", @prefix).then(")", @rest, rule.mask.layout)
+    :international if brackets == :closed => bracketed(start, @prefix, @rest, rule.mask.layout)
     :international => start.then(" ", @prefix).then(" ", @rest, rule.mask.layout)
   }
 }
