@@ -10,13 +10,15 @@ import ./core/characters { is_mark }
 import ./core/country { Country, Rule }
 import ./core/entry { Entry, keeps_ending }
 import ./core/extension { Extension }
+import ./core/field
 import ./core/forms
 import ./core/layout { Draft, Gap, Written, digits_in, laid_out, locates }
 import ./core/mask
 import ./core/note_reader { NoteReader, split_after_digits }
 import ./core/number as numbers
 import ./core/plan as plans
-import ./core/reading { Route, check_plausible }
+import ./core/reading { Route }
+import ./core/subscriber { check_plausible, choose_subscriber }
 import ./core/wording { Wording, default_wording }
 
 // This file has what a user calls. Its parts have the private steps, and the proofs.
@@ -97,7 +99,7 @@ pub fn Plans.parse(self, text: Str, writer: Location = Location {}) -> Number fa
 
   match Route(entry, @countries, source.home, source.area_code) {
     :known(call) => {
-      digits = call.subscriber(entry.first_break(), source.has_note) else fail :unrecognized
+      digits = choose_subscriber(call, entry.first_break(), source.has_note) else fail :unrecognized
       check_plausible(call.country, digits)
       number = Number(call.country.code, digits, extension.digits)
       prove @countries.has(call.country)
@@ -209,7 +211,7 @@ pub fn Plans.format_partial(self, typed: Str, reader: Location, cursor: Size? = 
 
   entry = Entry(typed)
   route = Route(entry, @countries, @country_at(reader.region), reader.area_code)
-  shown = entry.regrouped(route.grouped().layout, route.ending(entry))
+  shown = entry.regrouped(field.group(route).layout, field.ending(route, entry))
   Written { text, positions } = shown.write()
   prove every at, gap in entry.gaps {
     if at > 0 and is_mark(gap) { text.bytes.ends_with(entry.spelling_from(at)) }
