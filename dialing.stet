@@ -14,7 +14,7 @@ import ./core/field
 import ./core/forms
 import ./core/layout { Draft, Gap, Written, digits_in, laid_out, locates }
 import ./core/mask
-import ./core/note_reader { NoteReader, split_after_digits }
+import ./core/note_reader { NoteReader, readers_anywhere, split_after_digits }
 import ./core/number as numbers
 import ./core/plan as plans
 import ./core/reading { Route }

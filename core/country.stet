@@ -3,7 +3,7 @@
 import unicode
 import ./characters { has_opening }
 import ./layout { Digits, Gap, Layout, has_brackets }
-import ./mask { Mask, Numbers }
+import ./mask { Coverage, Mask }
 import ./plan { Label, Pattern, Plan, PlanProblem, Region }
 import ./wording { Wording }
 
@@ -127,13 +127,13 @@ fn find_clash(rules: [Rule]) -> (Size, Size)? {
     }
   }
 
-  var firsts = Map<Numbers, Size>()
+  var firsts = Map<Coverage, Size>()
   for at, rule in rules {
     invariant every done in rules[..at] {
-      firsts.get(done.mask.numbers()) is some(first) and done.reaches_like(rules[first])
+      firsts.get(done.mask.coverage()) is some(first) and done.reaches_like(rules[first])
     }
 
-    first = firsts.get_or_insert(rule.mask.numbers(), at)
+    first = firsts.get_or_insert(rule.mask.coverage(), at)
     if not rule.has_same_limits(rules[first]) { return (first, at) }
   }
 
@@ -288,6 +288,13 @@ pub fn Country.likeliest_rule(self, digits: Str, among: Among = :all) -> read Ru
     == every rule in @rules { not (rule.counts(among) and rule.mask.allows_at(0, digits)) }
 
   @most_specific(digits, :whole, among) else @most_specific(digits, :start, among)
+}
+
+// Whether some pattern's numbers can start with these digits.
+pub fn Country.can_start_with(self, digits: Str, among: Among) -> Bool {
+  claim result == any rule in @rules { rule.counts(among) and rule.mask.allows_at(0, digits) }
+
+  @rules.any(rule => rule.fits(digits, :start, among))
 }
 
 // Whether some pattern's numbers can start with these digits, in brackets of their own.

@@ -46,11 +46,11 @@ pub spec fn Mask.is_same_as(self, other: Mask) -> Bool {
   @sets == other.sets and @optional == other.optional
 }
 
-// The numbers that a mask matches, without its separators. No position's set is empty, so masks
-// that match the same numbers always have equal ones.
-pub type Numbers { sets: List<DigitSet>, optional: Size }
+// What a mask allows, apart from its separators. No position's set is empty, so masks that match
+// the same numbers always have the same coverage.
+pub type Coverage { sets: List<DigitSet>, optional: Size }
 
-pub fn Mask.numbers(self) -> Numbers { Numbers { sets: @sets, optional: @optional } }
+pub fn Mask.coverage(self) -> Coverage { Coverage { sets: @sets, optional: @optional } }
 
 // What's wrong with the way that a pattern is written.
 pub type MaskError = no_digits | unexpected(Char) | bad_class | digit_after_optional | text_at_end

@@ -167,6 +167,9 @@ fn folded(char: Char) -> Char {
   if char == '＋' { '+' } else { unicode.fold_char(char) }
 }
 
+// The region of `Location {}`, which is outside every limited number's regions.
+pub const readers_anywhere: List<Text> = [""]
+
 // Whether each note that readers in these regions get for a country's numbers leads to it.
 pub spec fn NoteReader.covers(self, home: Country, wording: Wording, readers: [Text]) -> Bool {
   every rule in home.rules {
@@ -184,7 +187,7 @@ spec fn NoteReader.covers_readers(self, home: Country, other: Country) -> Bool {
 // Whether it has every reader's note for every number of these countries.
 pub spec fn NoteReader.is_complete(self, countries: [Country]) -> Bool {
   every home in countries {
-    @covers(home, default_wording, [""])
+    @covers(home, default_wording, readers_anywhere)
       and every other in countries { @covers_readers(home, other) }
   }
 }
@@ -195,12 +198,11 @@ pub fn NoteReader.add(edit self, country: Country, earlier: [Country]) fails Pla
     @is_complete(if succeeds { earlier + [country] } else { earlier })
   }
 
-  // A reader with no region is outside every limited number's regions.
-  @add_notes(country, default_wording, [""])
+  @add_notes(country, default_wording, readers_anywhere)
   @add_notes(country, country.note_wording, country.regions)
   for at, other in earlier {
     invariant every text, code in old @codes { @codes.get(text) == code }
-    invariant @covers(country, default_wording, [""])
+    invariant @covers(country, default_wording, readers_anywhere)
     invariant @covers(country, country.note_wording, country.regions)
     invariant every done in earlier[..at] { @covers_readers(country, done) }
     invariant every done in earlier[..at] { @covers_readers(done, country) }

@@ -21,7 +21,7 @@ pub data Plan {
   // separators, so "-" won't do.
   extension_label: Text = default_extension_label,
   // What's inside a note's brackets, for a reader who is here, with "%" for the regions: "nur %".
-  note_wording: Text = default_note_wording,
+  note_wording: Text = "% only",
   patterns: List<Pattern> = [],
 }
 
@@ -31,8 +31,6 @@ pub Plan is Json
 pub type Label = Gap where is_mark(it)
 
 pub const default_extension_label: Label = " ext. "
-
-pub const default_note_wording: Text = "% only"
 
 // One kind of number, and how it's grouped.
 pub data Pattern {

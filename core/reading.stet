@@ -134,7 +134,7 @@ fn abroad(country: Country, digits: Digits, brackets: PrefixBrackets) -> List<Re
 
   // People often leave the prefix in. But if a subscriber's number can start that way, taking it
   // for a prefix could lose one of their digits.
-  if country.likeliest_rule(prefixed.prefix, rivals) is none { [whole, prefixed] } else { [whole] }
+  if country.can_start_with(prefixed.prefix, rivals) { [whole] } else { [whole, prefixed] }
 }
 
 // Which patterns could show that these digits only start like the domestic prefix. That 000 is a

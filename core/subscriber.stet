@@ -58,7 +58,7 @@ pub fn check_plausible(country: Country, digits: Digits) fails NumberError {
   if country.rules.is_empty() { return }
   prefix = country.domestic_prefix
   if has_prefix(digits, prefix)
-      and country.likeliest_rule(prefix, prefix_rivals(country, digits)) is none {
+      and not country.can_start_with(prefix, prefix_rivals(country, digits)) {
     fail :stray_prefix
   }
 

@@ -2,12 +2,14 @@
 
 import unicode
 import ./layout { Gap, digits_in }
-import ./plan { Region }
+import ./plan { Plan, Region }
 
 // What a note has on each side of its regions.
 pub data Wording { before: Gap, after: Gap }
 
-pub const default_wording = Wording { before: "", after: " only" }
+// The wording of a plan that doesn't give one, which is also for a reader who has no plan.
+pub const default_wording = Wording.parse(Plan { country_code: "", regions: [] }.note_wording)
+  else panic("a plan's default wording is valid")
 
 // Whether this is what's on each side of the source's one "%".
 pub spec fn Wording.follows(self, source: Str) -> Bool {

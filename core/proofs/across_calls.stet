@@ -77,7 +77,7 @@ proof fn note_is_indexed(world: Plans, number: Number, reader: Location) {
       prove own.regions.any(region => rule.excludes(region))
     } else {
       prove rule.excludes("")
-      prove world.notes.covers(home, default_wording, [""])
+      prove world.notes.covers(home, default_wording, readers_anywhere)
     }
   }
 }
