@@ -13,7 +13,7 @@ pub fn is_separator(char: Char) -> Bool {
 }
 
 // Whether a text between digits means something, as " ext. " or "#" does.
-pub fn is_mark(text: Str) -> Bool { text.char_list().any(char => not is_separator(char)) }
+pub fn is_mark(text: Str) -> Bool { text.chars.any(char => not is_separator(char)) }
 
 pub fn without_separators(text: Str) -> Text {
   Text.from_chars(text.char_list().filter(char => not is_separator(char)))

@@ -26,18 +26,15 @@ pub fn Extension.find(entry: Entry, countries: [Country]) -> Extension? {
   end = entry.digits.size
   label = without_separators(entry.gaps[at])
   is_label = common_labels.has(label.lower_ascii()) or is_plans_label(label, countries)
-  if not is_label or at == 0 or at == end or is_mark(entry.gaps[end]) { return none }
+  if not is_label or at == 0 or at == end { return none }
 
-  var has_spaces = false
-  for gap in entry.gaps[at + 1..end] {
-    if gap.is_empty() { continue }
+  // Only spaces may break its digits, since "x12/34" is two extensions and not 1234.
+  gaps = entry.gaps[at + 1..end]
+  first_break = gaps.find_where(gap => not gap.is_empty())
+  if first_break is some(first) and not gaps[first..].all(gap => gap.is_blank()) { return none }
 
-    // "x12/34" is two extensions, and not 1234.
-    if not gap.is_blank() { return none }
-    has_spaces = true
-  }
-
-  Extension { label, digits: entry.digits[at..], has_spaces }
+  if is_mark(entry.gaps[end]) { return none }
+  Extension { label, digits: entry.digits[at..], has_spaces: first_break is not none }
 }
 
 // Whether its digits are likelier to be another number than an extension. Those that `format`
