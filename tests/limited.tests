@@ -3,7 +3,8 @@
 import dialing { Form, Location, Number, Pattern, Plan, PlanError, Plans }
 import json
 import ../samples {
-  anywhere, at, berlin, demo_world, field_after, limited_world, plan_nine, service, varied_world,
+  anywhere, at, berlin, demo_world, field_after, limited, limited_world, plan_nine, service,
+  varied_world,
 }
 
 test "a number can only be limited to its plan's regions, in either case" {
@@ -159,8 +160,6 @@ test "with a note, a number that needs no prefix may start like one" {
   expect plans.parse("0 12 (ZZ only)") == Number("9", "012")
   expect plans.parse("0 345 (ZZ only)") == Number("9", "0345")
 }
-
-fn limited(digits: Str, only_in: [Text]) -> Pattern { Pattern { digits, only_in } }
 
 test "patterns for the same numbers can't have different limits" {
   var pair = each(

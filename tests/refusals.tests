@@ -1,78 +1,56 @@
 // What `parse` refuses after a country code, and the numbers with no pattern that it still accepts.
 
-import dialing { Number, NumberError, Pattern, Plan, Plans }
-import ../samples { anywhere, at, field_after, world }
-
-fn plan(code: Str, region: Str, exit: Str, domestic: Str, patterns: [Text]) -> Plan {
-  Plan {
-    country_code: code,
-    regions: [region],
-    exit_prefix: exit,
-    domestic_prefix: domestic,
-    patterns: patterns.map(digits => Pattern { digits }),
-  }
-}
-
-// Plans that leave out many real numbers.
-fn sparse() -> Plans {
-  Plans([
-    plan("1", "US", "011", "1", ["[2-9]xx xxx xxxx"]),
-    plan("44", "GB", "00", "0", ["2x xxxx xxxx"]),
-    plan("7", "RU", "810", "8", ["812 xxx-xx-xx", "9xx xxx-xx-xx"]),
-    plan("49", "DE", "00", "0", ["30 xxxxx???"]),
-    plan("33", "FR", "00", "0", []),
-  ]) catch e {
-    panic("{e}")
-  }
-}
+import dialing { Number, NumberError, Plans }
+import ../samples { anywhere, at, field_after, plain, plan_nine, sparse_world, world }
 
 test "an extension or a second number doesn't run into a whole number" {
   text = each("+1 406-555-0123-12", "+1 406 555 0123 / 0124")
-  expect sparse().parse(text) fails :too_many_digits
-  expect sparse().parse("00 1 406-555-0123-12", at("GB")) fails :too_many_digits
+  expect sparse_world().parse(text) fails :too_many_digits
+  expect sparse_world().parse("00 1 406-555-0123-12", at("GB")) fails :too_many_digits
 }
 
 test "a field shows too many digits, and its text is refused" {
-  field = sparse().format_partial("+1 406-555-0123-12", anywhere).text
+  field = sparse_world().format_partial("+1 406-555-0123-12", anywhere).text
   expect field == "+1 406555012312"
-  expect sparse().parse(field) fails :too_many_digits
+  expect sparse_world().parse(field) fails :too_many_digits
 }
 
 test "an extension and a dropped prefix don't count toward a number's length" {
-  expect sparse().parse("+1 406 555 0123 x 0124") == Number("1", "4065550123", "0124")
-  expect sparse().parse("+1 1 406 555 0123") == Number("1", "4065550123")
-  expect sparse().parse("+44 020 7946 0958") == Number("44", "2079460958")
-  expect sparse().parse("+44 (0)7700 900123") == Number("44", "7700900123")
-  expect sparse().parse("+7 (8) 812 123 45 67") == Number("7", "8121234567")
+  expect sparse_world().parse("+1 406 555 0123 x 0124") == Number("1", "4065550123", "0124")
+  expect sparse_world().parse("+1 1 406 555 0123") == Number("1", "4065550123")
+  expect sparse_world().parse("+44 020 7946 0958") == Number("44", "2079460958")
+  expect sparse_world().parse("+44 (0)7700 900123") == Number("44", "7700900123")
+  expect sparse_world().parse("+7 (8) 812 123 45 67") == Number("7", "8121234567")
 }
 
 test "a number may be as long as a pattern with its optional digits" {
-  expect sparse().parse("+49 30 123456-12") == Number("49", "3012345612")
-  expect sparse().parse("+49 89 12345678") == Number("49", "8912345678")
-  expect sparse().parse("+49 30 123456-123") fails :too_many_digits
+  expect sparse_world().parse("+49 30 123456-12") == Number("49", "3012345612")
+  expect sparse_world().parse("+49 89 12345678") == Number("49", "8912345678")
+  expect sparse_world().parse("+49 30 123456-123") fails :too_many_digits
 }
 
 test "a stray domestic prefix doesn't become part of the number" {
-  expect sparse().parse(each("+44 0800 1111", "+44 020 7946 095")) fails :stray_prefix
-  expect sparse().parse("011 44 0800 1111", at("US")) fails :stray_prefix
+  expect sparse_world().parse(each("+44 0800 1111", "+44 020 7946 095")) fails :stray_prefix
+  expect sparse_world().parse("011 44 0800 1111", at("US")) fails :stray_prefix
 
   // This one is too long as well.
-  expect sparse().parse("+44 07700 900123") fails :stray_prefix
+  expect sparse_world().parse("+44 07700 900123") fails :stray_prefix
 }
 
 test "a prefix that's typed in a field is refused unless it has brackets of its own" {
-  expect sparse().parse(field_after(sparse(), "+44 (0800) 1111", anywhere)) fails :stray_prefix
-  expect sparse().parse(field_after(sparse(), "+44 (0)800 1111", anywhere))
+  expect sparse_world()
+    .parse(field_after(sparse_world(), "+44 (0800) 1111", anywhere)) fails :stray_prefix
+  expect sparse_world().parse(field_after(sparse_world(), "+44 (0)800 1111", anywhere))
     == Number("44", "8001111")
 }
 
 test "a number with no pattern is accepted if its prefix is bracketed or left out" {
-  expect sparse().parse(each("+44 (0)800 1111", "+44 800 1111")) == Number("44", "8001111")
+  expect sparse_world().parse(each("+44 (0)800 1111", "+44 800 1111")) == Number("44", "8001111")
 }
 
 test "where a pattern starts like the prefix, only the length shows a stray one" {
-  expect sparse().parse("+7 8 812 123 45 67") fails :too_many_digits
-  expect sparse().parse("+7 843 212 34 56") == Number("7", "8432123456")
+  expect sparse_world().parse("+7 8 812 123 45 67") fails :too_many_digits
+  expect sparse_world().parse("+7 843 212 34 56") == Number("7", "8432123456")
 }
 
 test "a second prefix is refused once the first is dropped" {
@@ -81,22 +59,22 @@ test "a second prefix is refused once the first is dropped" {
 }
 
 test "only the whole of a prefix is refused, and only if the plan has one" {
-  plans = Plans([plan("9", "ZZ", "", each("", "06"), ["1xx"])])
+  plans = Plans([plan_nine([plain("1xx")], domestic: each("", "06"))])
   expect plans.parse("+9 012") == Number("9", "012")
 }
 
 test "a pattern has to allow the whole of a prefix" {
-  plans = Plans([plan("9", "ZZ", "", "06", ["0", "07x"])])
+  plans = Plans([plan_nine([plain("0"), plain("07x")], domestic: "06")])
   expect plans.parse(each("+9 06", "+9 061")) fails :stray_prefix
 }
 
 test "a plan with no patterns takes any digits" {
-  expect sparse().parse("+33 01 23 45 67 89 00") == Number("33", "012345678900")
+  expect sparse_world().parse("+33 01 23 45 67 89 00") == Number("33", "012345678900")
 }
 
 test "digits that would be refused can still be made into a number, and shown" {
-  expect sparse().format(Number("1", "406555012312"), anywhere) == "+1 406555012312"
-  expect sparse().format(Number("44", "08001111"), anywhere) == "+44 08001111"
+  expect sparse_world().format(Number("1", "406555012312"), anywhere) == "+1 406555012312"
+  expect sparse_world().format(Number("44", "08001111"), anywhere) == "+44 08001111"
 }
 
 test "a refusal has a message for a form to show" {
