@@ -1,4 +1,4 @@
-import ./samples { anywhere, at, london, montana, world }
+import ./samples { anywhere, at, london, montana, plan_nine, world }
 
 fn shown(country_code: Str, digits: Str, reader: Location) -> Text {
   world().format(Number(country_code, digits), reader)
@@ -77,32 +77,18 @@ test "a short form isn't used if it would be taken for a prefix" {
   expect shown("44", "2002221234", london) == "020 0222 1234"
   expect shown("44", "033199001234", london) == "00 44 033199001234"
 
-  plans = Plans([
-    Plan {
-      country_code: "9",
-      regions: ["ZZ"],
-      exit_prefix: "19",
-      patterns: [Pattern { digits: "x xxx", local: "xxx" }],
-    },
-  ])
-
+  plans = Plans([plan_nine([Pattern { digits: "x xxx", local: "xxx" }], exit: "19", domestic: "")])
   expect plans.format(Number("9", "2195"), Location { region: "ZZ", area_code: "2" }) == "2 195"
 }
 
 test "a short form isn't used if it could reach another number" {
-  plans = Plans([
-    Plan {
-      country_code: "9",
-      regions: ["ZZ"],
-      domestic_prefix: "8",
-      patterns: [
-        Pattern { digits: "2 xxx", local: "xxx" },
-        Pattern { digits: "1xx", national: "xxx" },
-        Pattern { digits: "8x4xx", national: "xxxxx" },
-      ],
-    },
-  ])
+  patterns: List<Pattern> = [
+    Pattern { digits: "2 xxx", local: "xxx" },
+    Pattern { digits: "1xx", national: "xxx" },
+    Pattern { digits: "8x4xx", national: "xxxxx" },
+  ]
 
+  plans = Plans([plan_nine(patterns, domestic: "8")])
   (digits, area_code, text) = each(
     // In area 2, both of these would be 112.
     ("2112", "2", "82 112"),

@@ -1,5 +1,5 @@
 import dialing { Location, Number, Pattern, Plan, Plans }
-import ../samples { anywhere, at, demo_world, london, montana, world }
+import ../samples { anywhere, at, demo_world, london, montana, plain, plan_nine, world }
 
 test "every form of a number reads as the same one" {
   text = each(
@@ -30,8 +30,7 @@ test "a subscriber's digit isn't taken for a prefix" {
 }
 
 test "a pattern's own brackets don't make a digit a prefix" {
-  patterns: List<Pattern> = [Pattern { digits: "(x) xxx?" }]
-  plans = Plans([Plan { country_code: "9", regions: [], domestic_prefix: "8", patterns }])
+  plans = Plans([plan_nine([plain("(x) xxx?")], domestic: "8")])
   expect plans.format(Number("9", "8123"), anywhere) == "+9 (8) 123"
   expect plans.parse("+9 (8) 123").digits == "8123"
   expect plans.parse("+9 (8) 1234").digits == "81234"
@@ -40,14 +39,12 @@ test "a pattern's own brackets don't make a digit a prefix" {
 }
 
 test "a pattern's brackets around other digits say nothing about a prefix's" {
-  patterns: List<Pattern> = [Pattern { digits: "(7) xxx" }]
-  plans = Plans([Plan { country_code: "9", regions: [], domestic_prefix: "8", patterns }])
+  plans = Plans([plan_nine([plain("(7) xxx")], domestic: "8")])
   expect plans.parse("+9 (8) 123").digits == "123"
 }
 
 test "a bracketed prefix is dropped if only the rest is a whole number" {
-  patterns: List<Pattern> = [Pattern { digits: "(06) xxxx" }, Pattern { digits: "1xx" }]
-  plans = Plans([Plan { country_code: "9", regions: [], domestic_prefix: "06", patterns }])
+  plans = Plans([plan_nine([plain("(06) xxxx"), plain("1xx")], domestic: "06")])
   expect plans.parse("+9 (06) 123").digits == "123"
   expect plans.parse("+9 (0)6 123").digits == "06123"
 }
@@ -58,7 +55,7 @@ test "digits that could be two numbers are taken as prefixed, or else as local" 
     Pattern { digits: "[18]xx??", national: "xxx??" },
   ]
 
-  plans = Plans([Plan { country_code: "9", regions: ["ZZ"], domestic_prefix: "8", patterns }])
+  plans = Plans([plan_nine(patterns, domestic: "8")])
   home = Location { region: "ZZ", area_code: "2" }
   expect plans.parse(each("82112", "112"), home).digits == "2112"
 }
@@ -88,7 +85,7 @@ test "an extension follows a label" {
 }
 
 test "the common labels need no plan of their own" {
-  plans = Plans([Plan { country_code: "9", regions: [], extension_label: " int " }])
+  plans = Plans([Plan { ..plan_nine([], domestic: ""), extension_label: " int " }])
   label = each("x", " EXT. ", ", ext ", ";ext=", " extension ", "#", ",")
   expect plans.parse("+9 123{label}45") == Number("9", "123", "45")
 }
@@ -96,7 +93,7 @@ test "the common labels need no plan of their own" {
 expect world().parse("555-0123 x12 34", montana).extension == "1234"
 
 test "a plan's label is read back even if it has a full-width plus" {
-  plans = Plans([Plan { country_code: "9", regions: ["ZZ"], extension_label: " ＋" }])
+  plans = Plans([Plan { ..plan_nine([], domestic: ""), extension_label: " ＋" }])
   expect plans.parse("+9 123 ＋45") == Number("9", "123", "45")
 }
 
@@ -126,7 +123,7 @@ test "a number that's a digit short isn't completed by its prefix" {
   // These would be +7 891 612-34-56 and +44 02 0794 6095.
   expect world().parse("8 (916) 123-45-6", at("RU")) fails :unrecognized
 
-  patterns: List<Pattern> = [Pattern { digits: "xx xxxx xxxx" }]
+  patterns: List<Pattern> = [plain("xx xxxx xxxx")]
   plans = Plans([Plan { country_code: "44", regions: ["GB"], domestic_prefix: "0", patterns }])
   expect plans.parse("020 7946 095", at("GB")) fails :unrecognized
 }

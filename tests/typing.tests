@@ -1,19 +1,16 @@
 import dialing { Location, Number, Pattern, Plan, Plans }
 import sim
 import tasks
-import ../samples { anywhere, at, demo_world, field_after, london, montana, moved, world }
+import ../samples {
+  anywhere, at, demo_world, field_after, london, montana, moved, plain, plan_nine, world,
+}
 
 fn shown(typed: Str, reader: Location) -> Text { world().format_partial(typed, reader).text }
 
 // Returns what a field shows after each key, joined by bars.
 fn steps(keys: Str, reader: Location) -> Text {
-  var field = "", seen = List<Text>()
-  for key in keys.chars {
-    field = shown("{field}{key}", reader)
-    seen.push(field)
-  }
-
-  seen.join("|")
+  counts = List.filled_by(keys.char_count(), i => i + 1)
+  counts.map(count => field_after(world(), keys.first_chars(count), reader)).join("|")
 }
 
 test "a number is grouped as it's typed" {
@@ -54,16 +51,13 @@ test "a whole number beats one that's unfinished" {
     Pattern { digits: "1xx", national: "xxx" },
   ]
 
-  plans = Plans([Plan { country_code: "9", regions: ["ZZ"], domestic_prefix: "0", patterns }])
+  plans = Plans([plan_nine(patterns)])
   expect plans.format_partial("112", Location { region: "ZZ", area_code: "2" }).text == "112"
 }
 
 test "a number isn't whole if it lacks a prefix that it needs" {
-  patterns: List<Pattern> = [
-    Pattern { digits: "2 xx-xx", local: "xx-xx" },
-    Pattern { digits: "1xx" },
-  ]
-  plans = Plans([Plan { country_code: "9", regions: ["ZZ"], domestic_prefix: "0", patterns }])
+  patterns: List<Pattern> = [Pattern { digits: "2 xx-xx", local: "xx-xx" }, plain("1xx")]
+  plans = Plans([plan_nine(patterns)])
   expect plans.format_partial("112", Location { region: "ZZ", area_code: "2" }).text == "11-2"
 }
 
@@ -140,7 +134,7 @@ test "a number that's typed as it's shown ends up the same, and reads back" {
 
   reader = each(anywhere, london, montana, at("IT"), at("RU"), at("ZZ"), at("DE"))
   text = world().format(number, reader)
-  expect steps(text, reader).split('|').last() == text
+  expect field_after(world(), text, reader) == text
   expect world().parse(text, reader) == number
 }
 
@@ -151,7 +145,7 @@ test "any text can be formatted, and doing it again changes no digit's value" (t
 }
 
 test "a field doesn't make a prefix of a digit in a number that has no pattern" {
-  patterns: List<Pattern> = [Pattern { digits: "[349]xx xxx-xx-xx" }]
+  patterns: List<Pattern> = [plain("[349]xx xxx-xx-xx")]
   plans = Plans([Plan { country_code: "7", regions: [], domestic_prefix: "8", patterns }])
   keys = "+7 843 212 34 56"
   field = each(plans.format_partial(keys, anywhere).text, field_after(plans, keys, anywhere))
@@ -161,9 +155,11 @@ test "a field doesn't make a prefix of a digit in a number that has no pattern" 
   expect plans.parse(field) fails :stray_prefix
 }
 
+// Only its shorter numbers have their first digit in brackets.
+const short_bracketed = plan_nine([plain("(x) xxx"), plain("xxx xxx")], domestic: "8")
+
 test "a field doesn't make a prefix of a digit that a shorter pattern brackets" {
-  patterns: List<Pattern> = [Pattern { digits: "(x) xxx" }, Pattern { digits: "xxx xxx" }]
-  plans = Plans([Plan { country_code: "9", regions: [], domestic_prefix: "8", patterns }])
+  plans = Plans([short_bracketed])
   expect field_after(plans, "+9812", anywhere) == "+9 8 12"
   expect field_after(plans, "+9712", anywhere) == "+9 (7) 12"
   field = field_after(plans, "+9812345", anywhere)
@@ -178,8 +174,7 @@ test "a field keeps a prefix's brackets when the number has no pattern" {
 }
 
 test "adding to a formatted number doesn't make a prefix of a digit that its pattern bracketed" {
-  patterns: List<Pattern> = [Pattern { digits: "(x) xxx" }, Pattern { digits: "xxx xxx" }]
-  plans = Plans([Plan { country_code: "9", regions: [], domestic_prefix: "8", patterns }])
+  plans = Plans([short_bracketed])
   (added, digits) = each(
     ("45", "812345"),
     // These match only without the 8, and are just how someone would write them with a prefix.
@@ -192,13 +187,12 @@ test "adding to a formatted number doesn't make a prefix of a digit that its pat
 }
 
 test "a bracketed digit still counts when an edit leaves the number with no pattern" {
-  patterns: List<Pattern> = [Pattern { digits: "(x) xxx" }, Pattern { digits: "xxx xxx" }]
-  var plan = Plan { country_code: "9", regions: [], domestic_prefix: "8", patterns }
-  plans = Plans([plan])
+  plans = Plans([short_bracketed])
   edited = plans.format(Number("9", "8123"), anywhere) + "4567"
   expect plans.parse(plans.format_partial(edited, anywhere).text) fails :too_many_digits
 
-  plan.patterns.push(Pattern { digits: "7xxx xxxx" })
+  var plan = short_bracketed
+  plan.patterns.push(plain("7xxx xxxx"))
   longer = Plans([plan])
   expect longer.parse(longer.format_partial(edited, anywhere).text).digits == "81234567"
 }
