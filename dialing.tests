@@ -1,3 +1,5 @@
+// What `format` writes, and the numbers and plans that are refused.
+
 import ./samples { anywhere, at, london, montana, plan_nine, world }
 
 fn shown(country_code: Str, digits: Str, reader: Location) -> Text {

@@ -2,7 +2,8 @@
 
 import dialing { Number, Pattern, Plan, Plans }
 import ../samples {
-  anywhere, at, demo_plan, demo_world, field_after, japan, moved, plan_nine, varied_world,
+  anywhere, at, demo_plan, demo_world, field_after, japan, moved, plain, plan_nine, varied_world,
+  world,
 }
 
 test "a prefix in full-width brackets is dropped" {
@@ -128,4 +129,77 @@ test "a number that ends inside its pattern's bracket leaves it open, and reads 
   number = Number("49", "301234567")
   expect plans.format(number, anywhere) == "+49 30 12345 (67"
   expect plans.parse("+49 30 12345 (67") == number
+}
+
+test "a pattern's own brackets don't make a digit a prefix" {
+  plans = Plans([plan_nine([plain("(x) xxx?")], domestic: "8")])
+  expect plans.format(Number("9", "8123"), anywhere) == "+9 (8) 123"
+  expect plans.parse("+9 (8) 123").digits == "8123"
+  expect plans.parse("+9 (8) 1234").digits == "81234"
+  expect plans.parse("+9 (8) 12345").digits == "12345"
+  expect plans.format_partial("+9 (8) 12", anywhere).text == "+9 (8) 12"
+}
+
+test "a pattern's brackets around other digits say nothing about a prefix's" {
+  plans = Plans([plan_nine([plain("(7) xxx")], domestic: "8")])
+  expect plans.parse("+9 (8) 123").digits == "123"
+}
+
+test "a bracketed prefix is dropped if only the rest is a whole number" {
+  plans = Plans([plan_nine([plain("(06) xxxx"), plain("1xx")], domestic: "06")])
+  expect plans.parse("+9 (06) 123").digits == "123"
+  expect plans.parse("+9 (0)6 123").digits == "06123"
+}
+
+test "a field doesn't make a prefix of a digit in a number that has no pattern" {
+  patterns: List<Pattern> = [plain("[349]xx xxx-xx-xx")]
+  plans = Plans([Plan { country_code: "7", regions: [], domestic_prefix: "8", patterns }])
+  keys = "+7 843 212 34 56"
+  field = each(plans.format_partial(keys, anywhere).text, field_after(plans, keys, anywhere))
+  expect field == "+7 8 432 123-45-6"
+
+  // No pattern starts with 8. In brackets it would be dropped, and the rest would be accepted.
+  expect plans.parse(field) fails :stray_prefix
+}
+
+test "a field keeps a prefix's brackets when the number has no pattern" {
+  field = world().format_partial("+44 (0)800 1111", anywhere).text
+  expect world().parse(field) == Number("44", "8001111")
+  expect field == "+44 (0)8001111"
+}
+
+// Only its shorter numbers have their first digit in brackets.
+const short_bracketed = plan_nine([plain("(x) xxx"), plain("xxx xxx")], domestic: "8")
+
+test "a field doesn't make a prefix of a digit that a shorter pattern brackets" {
+  plans = Plans([short_bracketed])
+  expect field_after(plans, "+9812", anywhere) == "+9 8 12"
+  expect field_after(plans, "+9712", anywhere) == "+9 (7) 12"
+  field = field_after(plans, "+9812345", anywhere)
+  expect field == "+9 812 345"
+  expect plans.parse(field) == Number("9", "812345")
+}
+
+test "adding to a formatted number doesn't make a prefix of a digit that its pattern bracketed" {
+  plans = Plans([short_bracketed])
+  (added, digits) = each(
+    ("45", "812345"),
+    // These match only without the 8, and are just how someone would write them with a prefix.
+    ("4", "1234"),
+    ("456", "123456"),
+  )
+
+  field = plans.format_partial(plans.format(Number("9", "8123"), anywhere) + added, anywhere).text
+  expect plans.parse(field).digits == digits
+}
+
+test "a bracketed digit still counts when an edit leaves the number with no pattern" {
+  plans = Plans([short_bracketed])
+  edited = plans.format(Number("9", "8123"), anywhere) + "4567"
+  expect plans.parse(plans.format_partial(edited, anywhere).text) fails :too_many_digits
+
+  var plan = short_bracketed
+  plan.patterns.push(plain("7xxx xxxx"))
+  longer = Plans([plan])
+  expect longer.parse(longer.format_partial(edited, anywhere).text).digits == "81234567"
 }

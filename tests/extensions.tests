@@ -1,7 +1,49 @@
-// Telling a long extension from a second number.
+// Reading an extension, and telling a long one from a second number.
 
-import dialing { Number, NumberError }
-import ../samples { anywhere, at, demo_world, varied_world }
+import dialing { Number, NumberError, Plan, Plans }
+import ../samples { anywhere, at, demo_world, montana, plan_nine, varied_world, world }
+
+test "an extension follows a label" {
+  label = each("x", " Ext. ", ", ext. ", ";ext=", " #", " Poste ", " Extension ", ",")
+  expect world().parse("555-0123{label}007", montana) == Number("1", "4065550123", "007")
+}
+
+test "the common labels need no plan of their own" {
+  plans = Plans([Plan { ..plan_nine([], domestic: ""), extension_label: " int " }])
+  label = each("x", " EXT. ", ", ext ", ";ext=", " extension ", "#", ",")
+  expect plans.parse("+9 123{label}45") == Number("9", "123", "45")
+}
+
+expect world().parse("555-0123 x12 34", montana).extension == "1234"
+
+test "a plan's label is read back even if it has a full-width plus" {
+  plans = Plans([Plan { ..plan_nine([], domestic: ""), extension_label: " ＋" }])
+  expect plans.parse("+9 123 ＋45") == Number("9", "123", "45")
+}
+
+test "a label that's only like a common one is refused" {
+  expect demo_world().parse("+44 20 7946 0958{each(", x12", " ext: 12")}") fails :not_digits
+}
+
+test "other text is refused, so that no digit is dropped or joined to the number" {
+  text = each(
+    "1-800-FLOWERS",
+    "555-0123 or 24",
+    "555-0123 x",
+    "555-0123 x1 x2",
+    "x12",
+    "555-0123 x12/34",
+    "555-0123 x1a",
+  )
+  expect world().parse(text, montana) fails :not_digits
+}
+
+test "an extension may come before a note" {
+  plans = demo_world()
+  expect plans.parse("020 7946 0958 (ext. 12)（gb only）.") == Number("44", "2079460958", "12")
+  expect plans.parse("020 7946 0958, 123456(GB only)") == Number("44", "2079460958", "123456")
+  expect plans.parse("020 7946 0958, 1234567（gb only）") fails :second_number
+}
 
 test "a second number isn't saved as an extension" {
   text = each(
@@ -50,18 +92,7 @@ test "a comma is a clear label if a plan has it" {
   expect plans.parse("+44 800 123 4567, 123 4567") fails :second_number
 }
 
-test "an extension may come before a note" {
-  plans = demo_world()
-  expect plans.parse("020 7946 0958 (ext. 12)（gb only）.") == Number("44", "2079460958", "12")
-  expect plans.parse("020 7946 0958, 123456(GB only)") == Number("44", "2079460958", "123456")
-  expect plans.parse("020 7946 0958, 1234567（gb only）") fails :second_number
-}
-
 test "a short or unbroken second number passes as an extension" {
   (ending, extension) = each((", 116 123", "116123"), (" x02079460959", "02079460959"))
   expect demo_world().parse("+44 20 7946 0958{ending}") == Number("44", "2079460958", extension)
-}
-
-test "a label that's only like a common one is refused" {
-  expect demo_world().parse("+44 20 7946 0958{each(", x12", " ext: 12")}") fails :not_digits
 }

@@ -1,5 +1,7 @@
+// Which number `parse` reads from a text.
+
 import dialing { Location, Number, Pattern, Plan, Plans }
-import ../samples { anywhere, at, demo_world, london, montana, plain, plan_nine, world }
+import ../samples { at, demo_world, london, montana, plain, plan_nine, world }
 
 test "every form of a number reads as the same one" {
   text = each(
@@ -27,26 +29,6 @@ test "a subscriber's digit isn't taken for a prefix" {
   expect world().parse("(+7 8) 43 212-34-56").digits == "8432123456"
   expect world().parse("+7 (8) 843 212-34-56").digits == "8432123456"
   expect world().parse("+39 (0)6 1234 5678").digits == "0612345678"
-}
-
-test "a pattern's own brackets don't make a digit a prefix" {
-  plans = Plans([plan_nine([plain("(x) xxx?")], domestic: "8")])
-  expect plans.format(Number("9", "8123"), anywhere) == "+9 (8) 123"
-  expect plans.parse("+9 (8) 123").digits == "8123"
-  expect plans.parse("+9 (8) 1234").digits == "81234"
-  expect plans.parse("+9 (8) 12345").digits == "12345"
-  expect plans.format_partial("+9 (8) 12", anywhere).text == "+9 (8) 12"
-}
-
-test "a pattern's brackets around other digits say nothing about a prefix's" {
-  plans = Plans([plan_nine([plain("(7) xxx")], domestic: "8")])
-  expect plans.parse("+9 (8) 123").digits == "123"
-}
-
-test "a bracketed prefix is dropped if only the rest is a whole number" {
-  plans = Plans([plan_nine([plain("(06) xxxx"), plain("1xx")], domestic: "06")])
-  expect plans.parse("+9 (06) 123").digits == "123"
-  expect plans.parse("+9 (0)6 123").digits == "06123"
 }
 
 test "digits that could be two numbers are taken as prefixed, or else as local" {
@@ -77,37 +59,6 @@ test "a number that matches no pattern needs its country code" {
   expect world().parse("0800 1111", london) fails :unrecognized
   expect world()
     .parse("555-0123", Location { ..montana, area_code: each("", "212") }) fails :unrecognized
-}
-
-test "an extension follows a label" {
-  label = each("x", " Ext. ", ", ext. ", ";ext=", " #", " Poste ", " Extension ", ",")
-  expect world().parse("555-0123{label}007", montana) == Number("1", "4065550123", "007")
-}
-
-test "the common labels need no plan of their own" {
-  plans = Plans([Plan { ..plan_nine([], domestic: ""), extension_label: " int " }])
-  label = each("x", " EXT. ", ", ext ", ";ext=", " extension ", "#", ",")
-  expect plans.parse("+9 123{label}45") == Number("9", "123", "45")
-}
-
-expect world().parse("555-0123 x12 34", montana).extension == "1234"
-
-test "a plan's label is read back even if it has a full-width plus" {
-  plans = Plans([Plan { ..plan_nine([], domestic: ""), extension_label: " ＋" }])
-  expect plans.parse("+9 123 ＋45") == Number("9", "123", "45")
-}
-
-test "other text is refused, so that no digit is dropped or joined to the number" {
-  text = each(
-    "1-800-FLOWERS",
-    "555-0123 or 24",
-    "555-0123 x",
-    "555-0123 x1 x2",
-    "x12",
-    "555-0123 x12/34",
-    "555-0123 x1a",
-  )
-  expect world().parse(text, montana) fails :not_digits
 }
 
 expect world().parse(each("", "+", "+44")) fails :no_digits

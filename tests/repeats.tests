@@ -1,7 +1,47 @@
-// Generates patterns that often match the same numbers, however they're written.
+// Patterns that match the same numbers, however they're written.
 
-import dialing { Pattern, PlanError, Plans }
-import ../samples { plan_nine }
+import dialing { Number, Pattern, PlanError, Plans }
+import ../samples { anywhere, at, limited, plan_nine, service, varied_world }
+
+test "patterns for the same numbers can't have different limits" {
+  var pair = each(
+    [service("911", ["US"]), service("911", ["CA"])],
+    [service("911", ["US"]), limited("911", ["US"])],
+    [limited("800 xxx xxxx", []), limited("800-[0-9]xx-xxxx", ["US"])],
+    [limited("800 xxx xxxx", []), limited("800 xxx xxxx", ["US", "CA"])],
+  )
+
+  pair.swap(0, each(0, 1))
+  (first, second) = (pair[0].digits, pair[1].digits)
+  expect varied_world([pair[0], limited("900 xxx", ["CA"]), pair[1]]) fails PlanError {
+    country_code: "1",
+    problem: :clashing_patterns(first, second),
+  }
+}
+
+test "the error quotes both patterns" {
+  error = PlanError { country_code: "1", problem: :clashing_patterns("911", "9-1-1") }
+  expect "{error}".ends_with(
+    `"911" and "9-1-1" match the same numbers, but differ in service or only_in`
+  )
+}
+
+test "patterns may repeat with the same limits, or overlap with any" {
+  pair = each(
+    [service("911", ["US", "CA"]), service("9-1-1", ["ca", "US"])],
+    [service("911", ["US"]), service("911", ["US", "us"])],
+    [limited("800 xxx xxxx", ["US"]), limited("800 xxx xxx?", ["CA"])],
+  )
+
+  expect varied_world(pair) succeeds
+}
+
+test "a narrower pattern doesn't inherit a wider one's limit" {
+  plans = varied_world([limited("800 xxx xxxx", ["US", "CA"]), limited("800 [2-9]xx xxxx", [])])
+  expect plans.format(Number("1", "8005550123"), at("GB")) == "00 1 800 555 0123"
+}
+
+// The rest of this file generates patterns that often match the same numbers.
 
 // The 2 stands for each of the digits 2 to 9.
 table Place   | source: Str | allows: Str {

@@ -1,4 +1,6 @@
-import dialing { Location, Number, Pattern, Plan, Plans }
+// How a field groups what's typed, and where it puts the cursor.
+
+import dialing { Location, Number, Pattern, Plans }
 import sim
 import tasks
 import ../samples {
@@ -142,59 +144,6 @@ test "any text can be formatted, and doing it again changes no digit's value" (t
   once = world().format_partial(typed, london)
   twice = world().format_partial(once.text, london)
   expect once.positions.map(i => once.text[i]) == twice.positions.map(i => twice.text[i])
-}
-
-test "a field doesn't make a prefix of a digit in a number that has no pattern" {
-  patterns: List<Pattern> = [plain("[349]xx xxx-xx-xx")]
-  plans = Plans([Plan { country_code: "7", regions: [], domestic_prefix: "8", patterns }])
-  keys = "+7 843 212 34 56"
-  field = each(plans.format_partial(keys, anywhere).text, field_after(plans, keys, anywhere))
-  expect field == "+7 8 432 123-45-6"
-
-  // No pattern starts with 8. In brackets it would be dropped, and the rest would be accepted.
-  expect plans.parse(field) fails :stray_prefix
-}
-
-// Only its shorter numbers have their first digit in brackets.
-const short_bracketed = plan_nine([plain("(x) xxx"), plain("xxx xxx")], domestic: "8")
-
-test "a field doesn't make a prefix of a digit that a shorter pattern brackets" {
-  plans = Plans([short_bracketed])
-  expect field_after(plans, "+9812", anywhere) == "+9 8 12"
-  expect field_after(plans, "+9712", anywhere) == "+9 (7) 12"
-  field = field_after(plans, "+9812345", anywhere)
-  expect field == "+9 812 345"
-  expect plans.parse(field) == Number("9", "812345")
-}
-
-test "a field keeps a prefix's brackets when the number has no pattern" {
-  field = shown("+44 (0)800 1111", anywhere)
-  expect world().parse(field) == Number("44", "8001111")
-  expect field == "+44 (0)8001111"
-}
-
-test "adding to a formatted number doesn't make a prefix of a digit that its pattern bracketed" {
-  plans = Plans([short_bracketed])
-  (added, digits) = each(
-    ("45", "812345"),
-    // These match only without the 8, and are just how someone would write them with a prefix.
-    ("4", "1234"),
-    ("456", "123456"),
-  )
-
-  field = plans.format_partial(plans.format(Number("9", "8123"), anywhere) + added, anywhere).text
-  expect plans.parse(field).digits == digits
-}
-
-test "a bracketed digit still counts when an edit leaves the number with no pattern" {
-  plans = Plans([short_bracketed])
-  edited = plans.format(Number("9", "8123"), anywhere) + "4567"
-  expect plans.parse(plans.format_partial(edited, anywhere).text) fails :too_many_digits
-
-  var plan = short_bracketed
-  plan.patterns.push(plain("7xxx xxxx"))
-  longer = Plans([plan])
-  expect longer.parse(longer.format_partial(edited, anywhere).text).digits == "81234567"
 }
 
 test "what a field shows as unfinished isn't read as a whole number" {

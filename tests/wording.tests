@@ -1,10 +1,8 @@
-// Notes in the reader's language.
+// Which wordings a plan may have, and the notes that are written in them.
 
-import dialing { Form, Number, Pattern, Plan, PlanError, Plans }
+import dialing { Form, Number, Plan, PlanError, Plans }
 import json
-import ../samples {
-  anywhere, at, demo_plan, demo_world, field_after, plan_nine, service, worded_world,
-}
+import ../samples { anywhere, at, field_after, service, worded_world }
 
 test "a wording needs exactly one %, a letter and no digit" {
   wording: Text =
@@ -21,79 +19,6 @@ test "the error quotes the wording" {
   error = PlanError { country_code: "49", problem: :bad_note_wording("% !") }
   expect "{error}"
     == `the plan for "49" is wrong: its note wording "% !" needs exactly one %, a letter and no digit`
-}
-
-test "a note is read in any plan's wording, wherever the writer is" {
-  (text, number) = each(
-    ("0800 123 4567 Durchwahl 12 (nur GB)", Number("44", "8001234567", "12")),
-    ("0800 123 4567 (GBのみ)", Number("44", "8001234567")),
-    ("911 (nur US, CA)", Number("1", "911")),
-    ("8 800 123-45-67 (только RU)", Number("7", "8001234567")),
-    ("116 117 (DE only)", Number("49", "116117")),
-  )
-
-  expect worded_world().parse(text, each(anywhere, at("US"), at("DE"), at("JP"))) == number
-}
-
-test "the default wording is read even if no plan has it" {
-  plans = Plans([Plan { ..plan_nine([service("112", ["ZZ"])]), note_wording: "nur %" }])
-  expect plans.parse("112 (ZZ only)", each(anywhere, at("YY"))) == Number("9", "112")
-}
-
-test "a wording's case and spaces don't matter" {
-  (wording, ending) = each(
-    ("nur %", "(NUR us,ca)"),
-    ("nur %", " - ( ТОЛЬКО\u{a0}US )."),
-    ("nur %", " (US のみ)"),
-    ("Nur in %!", " (nur  in US !)"),
-    (" nur  %  ", " (nur US)"),
-    ("(nur) (% only", " ((NUR) (US ONLY)"),
-  )
-
-  expect worded_world(wording).parse("911{ending}") == Number("1", "911")
-}
-
-test "a note is compared letter for letter, so capitals that respell a word are refused" {
-  (wording, alike, respelled) =
-    each(("μόνο %", "ΜΌΝΟ", "ΜΟΝΟ"), ("ausschließlich %", "Ausschließlich", "AUSSCHLIESSLICH"))
-
-  plans = demo_world([Plan { ..demo_plan("49"), note_wording: wording }])
-  expect plans.parse("020 7946 0958 ({alike} GB)") == Number("44", "2079460958")
-  expect plans.parse("020 7946 0958 ({respelled} GB)") fails :not_digits
-}
-
-test "words that are no plan's wording are refused" {
-  ending = each(
-    "(nurUS)",
-    "(n ur US)",
-    "(US nur)",
-    "(nur)",
-    "(nur US, GB)",
-    "(nur US only)",
-    "(solo US)",
-    "nur US",
-    "(nur US) x1",
-  )
-  expect worded_world().parse("911 {ending}", at("US")) fails :not_digits
-}
-
-test "a note that could mean two plans is refused" {
-  plans = Plans([
-    Plan {
-      country_code: "1",
-      regions: ["US"],
-      note_wording: "%S",
-      patterns: [service("112", ["US"])],
-    },
-    Plan {
-      country_code: "61",
-      regions: ["AU"],
-      note_wording: "A%",
-      patterns: [Pattern { digits: "xxx" }],
-    },
-  ])
-
-  expect plans.parse("112 (aus)", each(anywhere, at("US"), at("AU"))) fails :not_digits
 }
 
 test "a note is in the wording of the reader's plan" {
