@@ -44,7 +44,7 @@ SPEC.md and README.md give the rest.
 - A note needs its round brackets, commas between its regions, and any space that its wording has beside the "%". Other spaces between its words and separators around it don't matter. One that's just as `format` writes it always means the plan that it's written for, even with full-width brackets around it, or other separators than an opening bracket before it. Any other is refused if the wordings let it mean two plans.
 
 **Fields**
-- A field groups by the reader's own plan, even before a note, and a pattern that matches the digits as they are beats one that needs more. Digits with no prefix are taken as local while the pattern that best fits them, after the reader's area code, has a local form.
+- A field groups the digits before a note as if there were none. A pattern that matches the digits as they are beats one that needs more. Digits with no prefix are taken as local while the pattern that best fits them, after the reader's area code, has a local form. Service patterns don't count for what follows a domestic prefix or the reader's area code.
 - A field makes typed digits of any script 0 to 9. From the first letter or sign, even one that starts the text, it leaves the rest as it is.
 - After a country code, a field sets apart a prefix that isn't dialed there, as in "+44 0 20 7", while the rest could come to match.
 - A field keeps the brackets that a prefix or a note may need, and drops other separators at the end. So a pattern's bracket closes only when the next digit comes.
